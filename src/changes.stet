@@ -1,0 +1,61 @@
+// The format of a change file.
+import json { Json }
+import ./streams { ChangeId, Number, Point, Stream }
+
+const key_characters =
+  ascii_set_where(c => c is 'a'..='z' | 'A'..='Z' | '0'..='9' | '.' | '_' | '-')
+
+// A record is kept in the file KEY.json, and Linux allows 255 bytes in a name. Names that begin
+// with a dot are left for temporary files.
+pub type Key = Text
+  where is_key(it),
+    "must be 1 to 250 letters, digits, dots, dashes or underscores, with no dot first"
+
+fn is_key(text: Str) -> Bool {
+  1 <= text.size <= 250 and not text.starts_with(".") and text.bytes.all(c => key_characters.has(c))
+}
+
+// Gives one record a new value, which is one line of JSON, or deletes it if the value is none.
+pub data Write { stream: Stream, key: Key, value: Text? }
+
+pub Write is Json
+
+// `made` is when the main copy made the change.
+pub data Change { made: Moment, needs: Point, writes: List<Write> }
+
+pub data Damaged { why: Text }
+
+data ChangeFile {
+  stream: Stream,
+  number: Number,
+  time: Moment,
+  needs: Point,
+  put: Map<Key, json.RawJson> = Map(),
+  delete: List<Key> = [],
+}
+
+ChangeFile is Json
+
+pub fn file_name(id: ChangeId) -> Text { "{id}.json" }
+
+pub fn id_of_file(name: Str) -> ChangeId? { ChangeId.parse(try name.strip_suffix(".json")) }
+
+// Reads the file that's named for `id`. Unknown fields are refused, since a misspelled stream in
+// `needs` would otherwise let the change go ahead of one that it needs.
+pub fn parse(id: ChangeId, contents: [u8]) -> Change {
+  file = json.decode_strict<ChangeFile>(contents) catch e { fail Damaged { why: "{e}" } }
+  found = ChangeId { stream: file.stream, number: file.number }
+  if found != id { fail Damaged { why: "it holds {found}" } }
+
+  var writes = List<Write>()
+  for key, value in file.put {
+    writes.push(Write { stream: id.stream, key, value: value.json() })
+  }
+
+  for key in file.delete {
+    if file.put.has(key) { fail Damaged { why: "it both puts and deletes {key}" } }
+    writes.push(Write { stream: id.stream, key, value: none })
+  }
+
+  Change { made: file.time, needs: file.needs, writes }
+}
