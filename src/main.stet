@@ -3,15 +3,22 @@
 // Keeps a copy of an insurer's records a set time behind the main one. README.md has the commands.
 import cli
 import io
+import ./applier
 import ./store { Store }
+import ./wording
 
 // Keeps a copy of policies, claims and payments a set time behind the main one.
 type Command =
-  | init(dir: cli.File, Init)  // make an empty standby
-  | status(dir: cli.File)      // show the positions
+  | init(dir: cli.File, Init)    // make an empty standby
+  | apply(dir: cli.File, Apply)  // apply all that may be applied now
+  | status(dir: cli.File)        // show the positions
 
 data Init {
   delay: Delay = 1h,  // how old a change has to be
+}
+
+data Apply {
+  delay: Delay?,  // use this delay in place of the standby's, just this once
 }
 
 type Delay = Duration
@@ -20,6 +27,17 @@ type Delay = Duration
 
 Command is cli.Cli
 Init is cli.Cli
+Apply is cli.Cli
+
+// Returns 3 if a damaged file is in the way, since waiting won't mend that.
+fn apply(standby: Store, options: Apply) -> u8 {
+  own_delay = standby.load().delay
+  delay = options.delay else own_delay
+  outcome = applier.catch_up(standby, delay)
+  Console.print("applied {outcome.applied}")
+  for hold in outcome.holds { Console.print(wording.hold(hold, delay)) }
+  if outcome.holds.any(hold => hold.obstacle is :damaged(_)) { 3 } else { 0 }
+}
 
 fn status(standby: Store) {
   current = standby.load()
@@ -27,15 +45,17 @@ fn status(standby: Store) {
   Console.print("applied {current.applied}")
 }
 
-fn perform(command: Command) {
+fn perform(command: Command) -> u8 {
   match command {
     :init(dir, options) => Store(dir.path()).create(options.delay)
+    :apply(dir, options) => return apply(Store(dir.path()), options)
     :status(dir) => status(Store(dir.path()))
   }
+
+  0
 }
 
 fn main() -> u8 {
   command = cli.read<Command>("standby") catch e { return cli.report(e) }
-  perform(command) catch e { return io.report(1, "standby: {e}") }
-  0
+  perform(command) catch e { io.report(1, "standby: {e}") }
 }

@@ -1,20 +1,8 @@
 // These tests run the real main on a simulated machine.
 import server/scenarios { CommandResult, check_all_or_nothing, read_file, run_command, write_file }
+import ./scene { on_empty_machine, output_of, refusal }
 
 with scenarios
-
-fn on_empty_machine(scene: fn()) { scenarios.run(main, autostart: false, scene) }
-
-// Runs a command that has to succeed, and returns what it prints.
-fn output_of(command: Str) -> Text {
-  result = run_command(command)
-  expect (result.exit_code, result.stderr) == (0, "")
-  result.stdout
-}
-
-fn refusal(message: Str) -> CommandResult {
-  CommandResult { exit_code: 1, stderr: "standby: {message}\n" }
-}
 
 test "a new standby is an hour behind, unless it's given another delay" {
   on_empty_machine(() => {

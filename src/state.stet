@@ -22,8 +22,15 @@ pub type Arrived = Map<ChangeId, Change>
 
 pub fn State.new(delay: Duration) -> State { State { delay, applied: Point {}, unfinished: [] } }
 
-// Returns the changes that may be applied, once those that they need are. `cutoff` is the latest
-// time at which a change that's old enough was made.
+// Why a change can't be used, even if all that it needs has been applied.
+pub type Obstacle = missing | damaged(why: Text) | too_young(made: Moment)
+
+// `cutoff` is the latest time at which a change that's old enough was made.
+pub fn State.obstacle(self, made: Moment, cutoff: Moment) -> Obstacle? {
+  if made > cutoff { :too_young(made) } else { none }
+}
+
+// Returns the changes that may be applied, once those that they need are.
 pub fn State.usable(self, arrived: Arrived, cutoff: Moment) -> planner.Usable {
   claim every id: ChangeId {
     result.get(id)
@@ -32,7 +39,7 @@ pub fn State.usable(self, arrived: Arrived, cutoff: Moment) -> planner.Usable {
 
   var usable = Map<ChangeId, Point>()
   for id, change in arrived {
-    if change.made <= cutoff { usable[id] = change.needs }
+    if @obstacle(change.made, cutoff) is none { usable[id] = change.needs }
   }
 
   usable

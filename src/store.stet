@@ -1,8 +1,18 @@
 // A standby's folder: its state file and its record files.
+//
+// A commit takes three steps:
+// 1. Save the state with the new positions and the writes that they take. This is the commit point.
+// 2. Make those writes to the record files, and sync them.
+// 3. Save the state without the writes.
+//
+// Recovery repeats steps 2 and 3. Whoever takes those steps holds the lock on records/. The state
+// file has a lock of its own, which is only held while it's saved.
 import error
+import file_changes
 import io
 import json
-import ./state { State }
+import ./changes { Key, Write }
+import ./state { Arrived, State }
 import ./streams { Stream }
 
 pub type Store { top: Path }
@@ -13,6 +23,8 @@ pub fn Store.inbox_folder(self) -> Path { "{@top}/inbox" }
 fn Store.state_file(self) -> Path { "{@top}/state.json" }
 fn Store.records_folder(self) -> Path { "{@top}/records" }
 fn Store.folder_of(self, stream: Stream) -> Path { "{@records_folder()}/{stream.name}" }
+
+fn Store.record_file(self, stream: Stream, key: Key) -> Path { "{@folder_of(stream)}/{key}.json" }
 
 // The state file comes last, so a folder that has one is complete.
 pub fn Store.create(self, delay: Duration) {
@@ -36,12 +48,27 @@ pub fn Store.create(self, delay: Duration) {
 
 fn Store.already_made(self) -> error.Error { error.other("{@top.display()} is already a standby") }
 
+fn Store.not_made(self) -> error.Error {
+  error.other("{@top.display()} isn't a standby, since it has no state.json")
+}
+
 pub fn Store.load(self) -> State {
-  saved = io.read(@state_file()) catch io.Error { reason: :missing, .. } {
-    fail error.other("{@top.display()} isn't a standby, since it has no state.json")
-  }
+  saved = io.read(@state_file()) catch io.Error { reason: :missing, .. } { fail @not_made() }
 
   @decode(saved)
+}
+
+// Every change to the state goes through here. It's durable when this returns.
+fn Store.update<E>(self, change: readonly fn(edit State) fails E) -> State {
+  var updated: State? = none
+  io.update(@state_file(), saved => {
+    var current = @decode(saved else fail @not_made())
+    change(edit current)
+    updated = current
+    encode(current).into_bytes()
+  })
+
+  updated else panic("an update that succeeds has run its function")
 }
 
 fn Store.decode(self, saved: [u8]) -> State {
@@ -51,3 +78,51 @@ fn Store.decode(self, saved: [u8]) -> State {
 }
 
 fn encode(current: State) -> Text { "{json.encode(current)}\n" }
+
+// Returns a state whose positions the record files have reached.
+pub fn Store.load_recovered(self) -> State {
+  current = @load()
+  if current.unfinished.is_empty() { return current }
+  _lock = @lock_and_recover()
+  @load()
+}
+
+// Advances as far as these changes allow. That's decided on the state as it is under its lock, and
+// not as it was when the changes were read.
+pub fn Store.commit(self, arrived: Arrived, cutoff: Moment) {
+  _lock = @lock_and_recover()
+  committed = @update((edit current) => current.advance(arrived, cutoff))
+  @finish(committed.unfinished)
+}
+
+// While the result is held, nobody else moves the positions or changes the record files.
+fn Store.lock_and_recover(self) -> io.Lock {
+  lock = io.lock("{@records_folder()}/")
+  if not @load().unfinished.is_empty() {
+    // The run that saved this state may have ended before it was durable.
+    committed = @update((edit _) => {})
+    for stream in Stream.all { _ = file_changes.remove_temps(@folder_of(stream)) }
+    @finish(committed.unfinished)
+  }
+
+  lock
+}
+
+// Only the last write to each record is made, so repeating this never takes a record back.
+fn Store.finish(self, writes: [Write]) {
+  var done = Set<(Stream, Key)>(), to_sync = List<Path>()
+  for write in reverse writes {
+    if not done.add((write.stream, write.key)) { continue }
+    file = @record_file(write.stream, write.key)
+    if write.value is some(value) {
+      io.save(file, "{value}\n", durable: false)
+      to_sync.push(file)
+    } else {
+      io.remove(file, durable: false)
+    }
+  }
+
+  for stream in Stream.all { to_sync.push(@folder_of(stream)) }
+  io.sync_all(to_sync)
+  _ = @update((edit current) => current.finish())
+}

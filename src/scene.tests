@@ -1,0 +1,41 @@
+// Helpers for the tests that run the real main on a simulated machine. Its standby is in s/, and
+// its clock starts just after 09:00 on 2027-03-01.
+import server/scenarios { CommandResult, read_file, run_command, write_file }
+import ./main
+
+pub fn on_empty_machine(scene: fn()) { scenarios.run(main.main, autostart: false, scene) }
+
+pub fn with_standby(scene: fn()) {
+  on_empty_machine(() => {
+    _ = output_of("init s")
+    scene()
+  })
+}
+
+// Runs a command that has to succeed, and returns what it prints.
+pub fn output_of(command: Str) -> Text {
+  result = run_command(command)
+  expect (result.exit_code, result.stderr) == (0, "")
+  result.stdout
+}
+
+pub fn refusal(message: Str) -> CommandResult {
+  CommandResult { exit_code: 1, stderr: "standby: {message}\n" }
+}
+
+// Runs apply, and returns the positions that it reaches.
+pub fn apply(options: Str = "") -> Text {
+  output_of("apply s {options}").lines()[0].trim_prefix("applied ")
+}
+
+// Puts a change in the inbox. `needs` and `put` are the insides of their JSON objects.
+pub fn ship(name: Str, at: Str = "07:00", needs: Str = "", put: Str = "", delete: Str = "") {
+  (stream, number) = name.cut('-')
+  write_file(
+    "s/inbox/{name}.json",
+    "\{\"stream\":\"{stream}\",\"number\":{number else ""},\"time\":\"2027-03-01T{at}:00Z\","
+      + "\"needs\":\{{needs}},\"put\":\{{put}},\"delete\":[{delete}]}",
+  )
+}
+
+pub fn record(name: Str) -> Text? { read_file("s/records/{name}.json") }
