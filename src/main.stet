@@ -12,6 +12,7 @@ type Command =
   | init(dir: cli.File, Init)    // make an empty standby
   | apply(dir: cli.File, Apply)  // apply all that may be applied now
   | status(dir: cli.File)        // show the positions
+  | export(dir: cli.File)        // print the positions and the records, all from one commit
 
 data Init {
   delay: Delay = 1h,  // how old a change has to be
@@ -50,6 +51,7 @@ fn perform(command: Command) -> u8 {
     :init(dir, options) => Store(dir.path()).create(options.delay)
     :apply(dir, options) => return apply(Store(dir.path()), options)
     :status(dir) => status(Store(dir.path()))
+    :export(dir) => io.with_stdout(add => Store(dir.path()).export(add))
   }
 
   0

@@ -39,3 +39,14 @@ pub fn ship(name: Str, at: Str = "07:00", needs: Str = "", put: Str = "", delete
 }
 
 pub fn record(name: Str) -> Text? { read_file("s/records/{name}.json") }
+
+// One change has been applied, and the next commit replaces, deletes and adds a record.
+pub fn with_commit_waiting(scene: fn()) {
+  with_standby(() => {
+    ship("policies-1", put: `"P-1":"old","P-2":"old"`)
+    _ = apply()
+    ship("policies-2", needs: `"claims":1`, put: `"P-1":"new"`, delete: `"P-2"`)
+    ship("claims-1", needs: `"policies":2`, put: `"C-1":"new"`)
+    scene()
+  })
+}

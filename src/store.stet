@@ -95,6 +95,24 @@ pub fn Store.commit(self, arrived: Arrived, cutoff: Moment) {
   @finish(committed.unfinished)
 }
 
+// Writes the positions and then every record, as lines of JSON. They're all from the same commit.
+pub fn Store.export(self, add: fn([u8]) fails io.Error) {
+  _ = @load()  // This explains a folder that isn't a standby better than the lock would.
+  _lock = @lock_and_recover()
+  add("\{\"applied\":{json.encode(@load().applied)}}\n")
+  for stream in Stream.all {
+    for name in io.list_names(@folder_of(stream)) {
+      key = Key.of(name.strip_suffix(".json") else continue) else continue
+      file = @record_file(stream, key)
+      value = json.decode<json.RawJson>(io.read(file)) catch json.Error(_) {
+        fail error.other("{file.display()} isn't JSON")
+      }
+
+      add("{json.object().put("stream", stream).put("key", key).put("value", value).finish()}\n")
+    }
+  }
+}
+
 // While the result is held, nobody else moves the positions or changes the record files.
 fn Store.lock_and_recover(self) -> io.Lock {
   lock = io.lock("{@records_folder()}/")

@@ -1,0 +1,69 @@
+import server/scenarios {
+  check_all_or_nothing, check_concurrent, power_loss, run_command, write_file,
+}
+import ./scene { apply, output_of, record, refusal, ship, with_commit_waiting }
+
+with scenarios
+
+const before = """
+  \{"applied":\{"policies":1,"claims":0,"payments":0}}
+  \{"stream":"policies","key":"P-1","value":"old"}
+  \{"stream":"policies","key":"P-2","value":"old"}
+
+  """
+
+const after = """
+  \{"applied":\{"policies":2,"claims":1,"payments":0}}
+  \{"stream":"policies","key":"P-1","value":"new"}
+  \{"stream":"claims","key":"C-1","value":"new"}
+
+  """
+
+test "export prints the positions and the records" {
+  with_commit_waiting(() => {
+    expect output_of("export s") == before
+    _ = apply()
+    expect output_of("export s") == after
+  })
+}
+
+test "export refuses a record file that has been spoiled" {
+  with_commit_waiting(() => {
+    write_file("s/records/policies/P-1.json", "\{")
+    expect run_command("export s").exit_code == 1
+  })
+}
+
+test "whatever fails, records and positions agree after recovery" {
+  with_commit_waiting(() => check_all_or_nothing("apply s", reads: ["export s"]))
+}
+
+test "recovery needs nothing from the inbox, and what it shows outlasts a power loss" {
+  with_commit_waiting(() => {
+    _ = simulate(() => run_command("apply s"))
+    for name in ["policies-2", "claims-1"] { scenarios.remove_file("s/inbox/{name}.json") }
+    recovered = output_of("export s")
+    expect recovered == before or recovered == after
+    power_loss()
+    expect output_of("export s") == recovered
+  })
+}
+
+test "a commit that can't be finished holds back later ones until it can" {
+  with_commit_waiting(() => {
+    write_file("s/records/claims/C-1.json/in-the-way", "")
+    expect run_command("apply s").exit_code == 1
+    ship("payments-1", put: `"Y-1":1`)
+    expect run_command("apply s").exit_code == 1 and record("payments/Y-1") is none
+    expect output_of("status s").contains("applied policies-2 claims-1 payments-0")
+
+    scenarios.main_host().run_function(() => io.remove_tree("s/records/claims/C-1.json"))
+    expect output_of("export s") == after
+    expect apply() == "policies-2 claims-1 payments-1"
+  })
+}
+
+test "an export or a second applier never sees half of a commit" {
+  (first, second) = each(("apply s", "export s"), ("export s", "apply s"), ("apply s", "apply s"))
+  with_commit_waiting(() => check_concurrent(first, second, reads: ["export s"]))
+}
