@@ -4,7 +4,9 @@
 import cli
 import io
 import ./applier
+import ./state { State, StopOrder }
 import ./store { Store }
+import ./streams { ChangeId }
 import ./wording
 
 // Keeps a copy of policies, claims and payments a set time behind the main one.
@@ -13,6 +15,8 @@ type Command =
   | apply(dir: cli.File, Apply)  // apply all that may be applied now
   | status(dir: cli.File)        // show the positions
   | export(dir: cli.File)        // print the positions and the records, all from one commit
+  | stop(dir: cli.File, Stop)    // order a stop, which with no option is where the standby is now
+  | resume(dir: cli.File)        // lift every stop order
 
 data Init {
   delay: Delay = 1h,  // how old a change has to be
@@ -22,6 +26,11 @@ data Apply {
   delay: Delay?,  // use this delay in place of the standby's, just this once
 }
 
+data Stop {
+  before: ChangeId?,  // never apply this change, such as policies-42
+  at: Moment?,        // never apply a change made at or after this time
+} where before is none or at is none, "give --before or --at, but not both"
+
 type Delay = Duration
   where it >= 0s and it == Duration.from_ms(it.ms()),
     "must be a whole number of milliseconds, and not negative"
@@ -29,6 +38,7 @@ type Delay = Duration
 Command is cli.Cli
 Init is cli.Cli
 Apply is cli.Cli
+Stop is cli.Cli { before as "--before CHANGE", at as "--at TIME" }
 
 // Returns 3 if a damaged file is in the way, since waiting won't mend that.
 fn apply(standby: Store, options: Apply) -> u8 {
@@ -40,18 +50,24 @@ fn apply(standby: Store, options: Apply) -> u8 {
   if outcome.holds.any(hold => hold.obstacle is :damaged(_)) { 3 } else { 0 }
 }
 
-fn status(standby: Store) {
-  current = standby.load()
+fn Stop.order(self) -> StopOrder? {
+  if @before is some(first) { :before(first) } else { :at(try @at) }
+}
+
+fn print_state(current: State) {
   Console.print("standby, {current.delay} behind")
   Console.print("applied {current.applied}")
+  for order in current.stops { Console.print(wording.stop_order(order)) }
 }
 
 fn perform(command: Command) -> u8 {
   match command {
     :init(dir, options) => Store(dir.path()).create(options.delay)
     :apply(dir, options) => return apply(Store(dir.path()), options)
-    :status(dir) => status(Store(dir.path()))
+    :status(dir) => print_state(Store(dir.path()).load())
     :export(dir) => io.with_stdout(add => Store(dir.path()).export(add))
+    :stop(dir, options) => print_state(Store(dir.path()).stop(options.order()))
+    :resume(dir) => Store(dir.path()).resume()
   }
 
   0

@@ -6,63 +6,116 @@ import ./changes { Change, Write }
 import ./planner
 import ./streams { ChangeId, Point, Stream }
 
+// Forbids a change and those after it in its stream, or every change made at or after a time.
+pub type StopOrder = before(ChangeId) | at(Moment)
+
+pub StopOrder is Json
+
 pub type State {
   pub readonly delay: time.Milliseconds,
   pub readonly applied: Point,
+  // The latest time at which any applied change was made.
+  pub readonly newest: Moment?,
+  pub readonly stops: List<StopOrder>,
   // The writes of the last commit, until the record files are known to have them.
   pub readonly unfinished: List<Write>,
 }
-  // The positions never go back.
+  // The standby is never past a stop order.
+  claim every order in @stops { not is_past(order, @applied, @newest) }
+  // Only `resume` lifts one.
+  claim every method except [resume] {
+    every order in old @stops { @stops.has(order) }
+  }
+  // The positions never go back, and only `advance` moves them.
   claim every method { @applied.covers(old @applied) }
+  claim every method except [advance] { @applied == old @applied and @newest == old @newest }
 
 pub State is Json { is_saved = true }
 
 // The changes that have been read from the inbox.
 pub type Arrived = Map<ChangeId, Change>
 
-pub fn State.new(delay: Duration) -> State { State { delay, applied: Point {}, unfinished: [] } }
+pub fn State.new(delay: Duration) -> State {
+  State { delay, applied: Point {}, newest: none, stops: [], unfinished: [] }
+}
+
+fn is_past(order: StopOrder, applied: Point, newest: Moment?) -> Bool {
+  match order {
+    :before(first) => applied.includes(first)
+    :at(limit) => newest is some(made) and made >= limit
+  }
+}
+
+fn StopOrder.forbids(self, id: ChangeId, made: Moment) -> Bool {
+  match self {
+    :before(first) => id.stream == first.stream and id.number >= first.number
+    :at(limit) => made >= limit
+  }
+}
 
 // Why a change can't be used, even if all that it needs has been applied.
-pub type Obstacle = missing | damaged(why: Text) | too_young(made: Moment)
+pub type Obstacle = missing | damaged(why: Text) | stopped | too_young(made: Moment)
 
 // `cutoff` is the latest time at which a change that's old enough was made.
-pub fn State.obstacle(self, made: Moment, cutoff: Moment) -> Obstacle? {
+pub fn State.obstacle(self, id: ChangeId, made: Moment, cutoff: Moment) -> Obstacle? {
+  claim (result is none) == @allows(id, made, cutoff)
+
+  if @stops.any(order => order.forbids(id, made)) { return :stopped }
   if made > cutoff { :too_young(made) } else { none }
+}
+
+spec fn State.allows(self, id: ChangeId, made: Moment, cutoff: Moment) -> Bool {
+  made <= cutoff and every order in @stops { not order.forbids(id, made) }
 }
 
 // Returns the changes that may be applied, once those that they need are.
 pub fn State.usable(self, arrived: Arrived, cutoff: Moment) -> planner.Usable {
   claim every id: ChangeId {
     result.get(id)
-      == if arrived.get(id) is some(change) and change.made <= cutoff { change.needs } else { none }
+      == if arrived.get(id) is some(change) and @allows(id, change.made, cutoff) {
+        change.needs
+      } else {
+        none
+      }
   }
 
   var usable = Map<ChangeId, Point>()
   for id, change in arrived {
-    if @obstacle(change.made, cutoff) is none { usable[id] = change.needs }
+    if @obstacle(id, change.made, cutoff) is none { usable[id] = change.needs }
   }
 
   usable
 }
 
-// Every change between the standby's positions and `to` has arrived and is old enough, and `to`
+// Every change between the standby's positions and `to` has arrived and is allowed, and `to`
 // includes all that it needs.
 spec fn State.may_reach(self, to: Point, arrived: Arrived, cutoff: Moment) -> Bool {
   every id: ChangeId {
     if to.includes(id) and not @applied.includes(id) {
-      arrived.get(id) is some(change) and change.made <= cutoff and to.covers(change.needs)
+      arrived.get(id) is some(change)
+        and @allows(id, change.made, cutoff)
+        and to.covers(change.needs)
     }
   }
 }
 
-// Moves to the furthest consistent point that's old enough, and notes the writes that it takes.
+// Moves to the furthest consistent point that's allowed, and notes the writes that it takes.
 pub fn State.advance(edit self, arrived: Arrived, cutoff: Moment) {
   claim (old self).may_reach(@applied, arrived, cutoff)
   claim every other: Point {
     if (old self).may_reach(other, arrived, cutoff) { @applied.covers(other) }
   }
 
+  // No applied change is later than `newest`, which a stop order's time is compared with.
+  claim if old @newest is some(was) { @newest is some(now) and now >= was }
+  claim every id, change in arrived {
+    if @applied.includes(id) and not (old @applied).includes(id) {
+      @newest is some(now) and now >= change.made
+    }
+  }
+
   target = planner.furthest(@applied, @usable(arrived, cutoff))
+  @newest = @newest_at(target, arrived)
   for stream in Stream.all {
     for before in @applied.at(stream)..target.at(stream) {
       @unfinished.extend(arrived[ChangeId { stream, number: before + 1 }].writes)
@@ -72,5 +125,43 @@ pub fn State.advance(edit self, arrived: Arrived, cutoff: Moment) {
   @applied = target
 }
 
+fn State.newest_at(self, target: Point, arrived: Arrived) -> Moment? {
+  var newest = @newest
+  for id, change in arrived {
+    if target.includes(id) and not @applied.includes(id) {
+      newest = max(newest else change.made, change.made)
+    }
+  }
+
+  newest
+}
+
 // Notes that the record files have the last commit's writes.
 pub fn State.finish(edit self) { @unfinished.clear() }
+
+pub table Refusal | message: LogLine {
+  too_late        | "it's too late for that order, so it wasn't saved. With no option, stop holds the standby where it is"
+}
+
+pub Refusal is Shown {
+  fn text(self) -> LogLine { @message }
+}
+
+// Refuses an order that the standby has already passed, so that nobody takes the mistake for
+// stopped.
+pub fn State.stop(edit self, order: StopOrder) {
+  claim fails == is_past(order, @applied, @newest)
+  claim if succeeds { @stops.has(order) }
+
+  if is_past(order, @applied, @newest) { fail Refusal.too_late }
+  @stops.push_unique(order)
+}
+
+// Holds every stream where it is.
+pub fn State.stop_here(edit self) {
+  claim every stream: Stream { @stops.has(:before(@applied.next_in(stream))) }
+
+  for stream in Stream.all { @stops.push_unique(:before(@applied.next_in(stream))) }
+}
+
+pub fn State.resume(edit self) { @stops.clear() }

@@ -12,7 +12,7 @@ import file_changes
 import io
 import json
 import ./changes { Key, Write }
-import ./state { Arrived, State }
+import ./state { Arrived, State, StopOrder }
 import ./streams { Stream }
 
 pub type Store { top: Path }
@@ -94,6 +94,18 @@ pub fn Store.commit(self, arrived: Arrived, cutoff: Moment) {
   committed = @update((edit current) => current.advance(arrived, cutoff))
   @finish(committed.unfinished)
 }
+
+// Saves a stop order, or with none holds every stream where it is. This doesn't take the lock on
+// records/, so neither a long commit nor a slow reader can make an order late.
+pub fn Store.stop(self, order: StopOrder?) -> State {
+  @update((edit current) => if order is some(given) {
+    current.stop(given)
+  } else {
+    current.stop_here()
+  })
+}
+
+pub fn Store.resume(self) { _ = @update((edit current) => current.resume()) }
 
 // Writes the positions and then every record, as lines of JSON. They're all from the same commit.
 pub fn Store.export(self, add: fn([u8]) fails io.Error) {

@@ -61,7 +61,7 @@ fn Window.read_from(
       :whole(change, size) => {
         left -= max(size, block_bytes)
         @arrived[id] = change
-        current.obstacle(change.made, cutoff)
+        current.obstacle(id, change.made, cutoff)
       }
     }
 

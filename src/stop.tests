@@ -1,0 +1,109 @@
+// Stop orders, through the real main.
+import sim
+import server/scenarios {
+  check_all_or_nothing, check_concurrent, power_loss, run_command, write_file,
+}
+import ./scene { apply, output_of, record, ship, with_commit_waiting, with_standby }
+
+with scenarios
+
+test "a mistaken deletion is stopped, with all that follows it or needs it" {
+  order = each("--before policies-2", "--at 2027-03-01T07:30:00Z")
+  with_standby(() => {
+    _ = output_of("stop s {order}")
+    power_loss()
+
+    // All of these files come after the order.
+    ship("policies-1", put: `"P-1":1`)
+    ship("policies-2", at: "07:30", delete: `"P-1"`)
+    ship("policies-3")
+    ship("claims-1", needs: `"policies":1`)
+    ship("claims-2", needs: `"policies":2`)
+    ship("payments-1", needs: `"claims":2`)
+    expect apply(each("", "--delay 0s")) == "policies-1 claims-1 payments-0"
+    expect record("policies/P-1") == "1\n"
+    expect output_of("apply s")
+      .contains("payments: waiting for policies-2, which is held by a stop")
+  })
+}
+
+test "with no option, stop holds every stream until it's resumed" {
+  with_commit_waiting(() => {
+    expect output_of("stop s") == """
+      standby, 3600s behind
+      applied policies-1 claims-0 payments-0
+      stop before policies-2
+      stop before claims-1
+      stop before payments-1
+
+      """
+    ship("payments-1")
+    expect apply() == "policies-1 claims-0 payments-0"
+    _ = output_of("resume s")
+    expect apply() == "policies-2 claims-1 payments-1"
+  })
+}
+
+test "a later order doesn't loosen an earlier one" {
+  with_commit_waiting(() => {
+    _ = output_of("stop s --before claims-1")
+    _ = output_of("stop s --before claims-9")
+    expect apply() == "policies-1 claims-0 payments-0"
+  })
+}
+
+test "an order that comes too late is refused" {
+  with_commit_waiting(() => {
+    result = run_command("stop s {each("--before policies-1", "--at 2027-03-01T07:00:00Z")}")
+    expect result.exit_code == 1 and result.stderr.contains("too late")
+    expect not output_of("status s").contains("stop")
+    _ = output_of("stop s --at 2027-03-01T07:00:00.000001Z")
+  })
+}
+
+test "an order that makes no sense is refused" {
+  options = each("--before claims", "--at noon", "--before claims-1 --at 2027-03-01T07:00:00Z")
+  with_standby(() => { expect run_command("stop s {options}").exit_code == 2 })
+}
+
+test "a time at the edge of the calendar doesn't spoil the state" {
+  with_standby(() => {
+    write_file(
+      "s/inbox/claims-1.json",
+      `{"stream":"claims","number":1,"time":"0000-01-01T00:00:00+05:00","needs":{}}`,
+    )
+    expect apply() == "policies-0 claims-1 payments-0"
+    _ = output_of("stop s --at 9999-12-31T23:59:59-05:00")
+    expect apply() == "policies-0 claims-1 payments-0"
+  })
+}
+
+test "whatever fails, an order that was accepted lasts" {
+  command = each("stop s --before claims-1", "stop s")
+  with_commit_waiting(() => check_all_or_nothing(command, reads: ["status s"]))
+}
+
+test "an order that races a commit is either obeyed or refused" {
+  operation = each(1..=120)
+  with_commit_waiting(() => {
+    (_, stop) = sim.pause_at_file_operation(
+      operation,
+      1m,
+      () => run_command("apply s"),
+      _ => run_command("stop s --before policies-2"),
+    )
+
+    if operation == 120 { expect stop is none }  // So no operation was left out.
+    if stop?.exit_code == 0 {
+      expect apply() == "policies-1 claims-0 payments-0" and record("policies/P-2") is not none
+    } else {
+      expect apply() == "policies-2 claims-1 payments-0"
+    }
+  })
+}
+
+test "neither of two orders at once is lost" {
+  with_standby(() => {
+    check_concurrent("stop s --before claims-1", "stop s --before payments-1", reads: ["status s"])
+  })
+}
