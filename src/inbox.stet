@@ -1,7 +1,8 @@
 // The folder where change files land. Others fill it, so no link in it is followed.
 import io
+import ./backlog { Summary, Survey }
 import ./changes { Change }
-import ./streams { ChangeId }
+import ./streams { ChangeId, Point }
 
 pub type Inbox { folder: io.Folder }
 
@@ -21,4 +22,25 @@ pub fn Inbox.read(self, id: ChangeId) -> Reading {
 
   change = changes.parse(id, contents) catch e { return :damaged(e.why) }
   :whole(change, contents.size)
+}
+
+// Reads every change beyond a point. A name that begins with a dot is a file that's still being
+// copied.
+pub fn Inbox.survey(self, applied: Point) -> Survey {
+  var survey = Survey {}
+  for name in @folder.list_names() {
+    id = changes.id_of_file(name) else {
+      if not name.starts_with(".") { survey.strays.push(name) }
+      continue
+    }
+
+    if applied.includes(id) { continue }
+    match @read(id) {
+      :whole(change, _) => survey.found[id] = :whole(Summary.of(change))
+      :damaged(why) => survey.found[id] = :damaged(why)
+      :missing => {}  // It has been removed since the listing.
+    }
+  }
+
+  survey
 }

@@ -4,6 +4,7 @@
 import cli
 import io
 import ./applier
+import ./inbox { Inbox }
 import ./state { State, StopOrder }
 import ./store { Store }
 import ./streams { ChangeId }
@@ -13,7 +14,7 @@ import ./wording
 type Command =
   | init(dir: cli.File, Init)    // make an empty standby
   | apply(dir: cli.File, Apply)  // apply all that may be applied now
-  | status(dir: cli.File)        // show the positions
+  | status(dir: cli.File)        // show the positions, and why each change is waiting
   | export(dir: cli.File)        // print the positions and the records, all from one commit
   | stop(dir: cli.File, Stop)    // order a stop, which with no option is where the standby is now
   | resume(dir: cli.File)        // lift every stop order
@@ -60,11 +61,23 @@ fn print_state(current: State) {
   for order in current.stops { Console.print(wording.stop_order(order)) }
 }
 
+// This takes no lock and writes nothing, so it works beside a busy applier and on a full disk.
+fn status(standby: Store) {
+  current = standby.load()
+  print_state(current)
+  if not current.unfinished.is_empty() {
+    Console.print("the last commit is still to be finished in the record files")
+  }
+
+  survey = Inbox.open(standby.inbox_folder()).survey(current.applied)
+  for line in wording.unapplied(survey, current, Clock.now()) { Console.print(line) }
+}
+
 fn perform(command: Command) -> u8 {
   match command {
     :init(dir, options) => Store(dir.path()).create(options.delay)
     :apply(dir, options) => return apply(Store(dir.path()), options)
-    :status(dir) => print_state(Store(dir.path()).load())
+    :status(dir) => status(Store(dir.path()))
     :export(dir) => io.with_stdout(add => Store(dir.path()).export(add))
     :stop(dir, options) => print_state(Store(dir.path()).stop(options.order()))
     :resume(dir) => Store(dir.path()).resume()

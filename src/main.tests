@@ -1,6 +1,6 @@
 // These tests run the real main on a simulated machine.
 import server/scenarios { CommandResult, check_all_or_nothing, read_file, run_command, write_file }
-import ./scene { on_empty_machine, output_of, refusal }
+import ./scene { on_empty_machine, output_of, refusal, ship, with_standby }
 
 with scenarios
 
@@ -28,4 +28,43 @@ test "init leaves an existing standby alone, and refuses a folder that has recor
 
 test "whatever fails, init makes a whole standby or none" {
   on_empty_machine(() => check_all_or_nothing("init s", reads: ["status s"]))
+}
+
+test "status says why each change is waiting" {
+  with_standby(() => {
+    ship("policies-1")
+    _ = scene.apply()
+    _ = output_of("stop s --before policies-3")
+    ship("policies-2", put: `"P-1":1,"P-2":2`)
+    ship("policies-3", delete: `"P-1"`)
+    ship("claims-1", needs: `"policies":3`)
+    ship("claims-2")
+    ship("claims-10", at: "08:30", needs: `"payments":9223372036854775807`)
+    write_file("s/inbox/payments-2.json", `{"stream":"claims","number":2,"needs":{}}`)
+    write_file("s/inbox/claims-03.json", "")
+    write_file("s/inbox/.claims-3.json.part", "")
+    expect output_of("status s") == """
+      standby, 3600s behind
+      applied policies-1 claims-0 payments-0
+      stop before policies-3
+      policies-2: made 2027-03-01T07:00:00.000Z, puts 2, deletes 0, ready
+      policies-3: made 2027-03-01T07:00:00.000Z, puts 0, deletes 1, held by a stop order
+      claims-1: made 2027-03-01T07:00:00.000Z, puts 0, deletes 0, needs policies-3
+      claims-2: made 2027-03-01T07:00:00.000Z, puts 0, deletes 0, behind claims-1
+      claims-3 to claims-9: missing
+      claims-10: made 2027-03-01T08:30:00.000Z, puts 0, deletes 0, not due until 2027-03-01T09:30:00.000Z
+      payments-1: missing
+      payments-2: damaged ("time": is needed)
+      payments-3 to payments-9223372036854775807: missing
+      claims-03.json: not a change file's name
+
+      """
+  })
+}
+
+test "the highest number can be listed" {
+  with_standby(() => {
+    ship("claims-9223372036854775807")
+    expect output_of("status s").contains("claims-1 to claims-9223372036854775806: missing")
+  })
 }

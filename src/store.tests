@@ -55,7 +55,8 @@ test "a commit that can't be finished holds back later ones until it can" {
     expect run_command("apply s").exit_code == 1
     ship("payments-1", put: `"Y-1":1`)
     expect run_command("apply s").exit_code == 1 and record("payments/Y-1") is none
-    expect output_of("status s").contains("applied policies-2 claims-1 payments-0")
+    expect output_of("status s")
+      .contains("policies-2 claims-1 payments-0\nthe last commit is still")
 
     scenarios.main_host().run_function(() => io.remove_tree("s/records/claims/C-1.json"))
     expect output_of("export s") == after

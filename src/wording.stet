@@ -1,6 +1,7 @@
 // The lines that tell an operator why changes are waiting.
 import printf
-import ./state { Obstacle, StopOrder }
+import ./backlog { Entry, Reason, Survey }
+import ./state { Obstacle, State, StopOrder }
 import ./window { Hold }
 
 pub fn hold(held: Hold, delay: Duration) -> Text {
@@ -14,8 +15,34 @@ pub fn stop_order(order: StopOrder) -> Text {
   }
 }
 
-fn obstacle(reason: Obstacle, delay: Duration) -> Text {
-  match reason {
+// Returns a line for each unapplied change, each gap and each stray file.
+pub fn unapplied(survey: Survey, current: State, now: Moment) -> List<Text> {
+  entries = backlog.entries(survey.found, current, now - current.delay)
+  entries.map(listed => entry(listed, current.delay))
+    + survey.strays.map(name => "{printf.replace_control_chars(name)}: not a change file's name")
+}
+
+fn entry(listed: Entry, delay: Duration) -> Text {
+  id = listed.id
+  match listed.verdict {
+    :waiting(summary, why) => "{id}: made {summary.made}, puts {summary.puts}, deletes {summary.deletes}, {reason(why, delay)}"
+    :damaged(why) => "{id}: {obstacle(:damaged(why), delay)}"
+    :gap(last) if last == id.number => "{id}: missing"
+    :gap(last) => "{id} to {id.stream}-{last}: missing"
+  }
+}
+
+fn reason(why: Reason, delay: Duration) -> Text {
+  match why {
+    :ready => "ready"
+    :obstacle(own) => obstacle(own, delay)
+    :needs(id) => "needs {id}"
+    :behind(id) => "behind {id}"
+  }
+}
+
+fn obstacle(own: Obstacle, delay: Duration) -> Text {
+  match own {
     :missing => "missing"
     :damaged(why) => "damaged ({printf.replace_control_chars(why)})"
     :stopped => "held by a stop order"

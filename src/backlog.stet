@@ -1,0 +1,105 @@
+// Accounts for every change that a standby hasn't applied.
+import ./changes { Change }
+import ./planner
+import ./state { Obstacle, State }
+import ./streams { ChangeId, Number, Point, Stream }
+
+// A change without its records, so that a large backlog fits in memory.
+pub data Summary { made: Moment, needs: Point, puts: Size, deletes: Size }
+
+pub fn Summary.of(change: Change) -> Summary {
+  Summary {
+    made: change.made,
+    needs: change.needs,
+    puts: change.writes.count(write => write.value is not none),
+    deletes: change.writes.count(write => write.value is none),
+  }
+}
+
+pub type Found = whole(Summary) | damaged(why: Text)
+
+// What the inbox holds. `strays` are the files whose names aren't those of changes.
+pub data Survey { found: Map<ChangeId, Found> = Map(), strays: List<Text> = [] }
+
+pub type Reason = ready | obstacle(Obstacle) | needs(ChangeId) | behind(ChangeId)
+
+// A gap runs from its entry's change to `last`.
+pub type Verdict = waiting(Summary, Reason) | damaged(why: Text) | gap(last: Number)
+
+pub data Entry { id: ChangeId, verdict: Verdict }
+
+// Lists the unapplied changes in each stream's order, including those that are only known to exist
+// because another comes after them or needs them.
+pub fn entries(found: Map<ChangeId, Found>, current: State, cutoff: Moment) -> List<Entry> {
+  claim every id, _ in found {
+    current.applied.includes(id) or any entry in result { entry.id == id }
+  }
+
+  claim every entry in result { not current.applied.includes(entry.id) }
+
+  reach = furthest(found, current, cutoff)
+  var all = gaps(found, current.applied)
+  for id, file in found {
+    if current.applied.includes(id) { continue }
+    verdict: Verdict = match file {
+      :whole(summary) => :waiting(summary, reason(id, summary, reach, current, cutoff))
+      :damaged(why) => :damaged(why)
+    }
+
+    all.push(Entry { id, verdict })
+  }
+
+  all.sort_by(entry => (Int(entry.id.stream), entry.id.number))
+  all
+}
+
+fn furthest(found: Map<ChangeId, Found>, current: State, cutoff: Moment) -> Point {
+  var usable = Map<ChangeId, Point>()
+  for id, file in found {
+    if file is :whole(summary) and current.obstacle(id, summary.made, cutoff) is none {
+      usable[id] = summary.needs
+    }
+  }
+
+  planner.furthest(current.applied, usable)
+}
+
+// `reach` is how far the standby could go now.
+fn reason(id: ChangeId, summary: Summary, reach: Point, current: State, cutoff: Moment) -> Reason {
+  if reach.includes(id) { return :ready }
+  if current.obstacle(id, summary.made, cutoff) is some(obstacle) { return :obstacle(obstacle) }
+  for stream in Stream.all {
+    number = summary.needs.at(stream)
+    if number > reach.at(stream) { return :needs(ChangeId { stream, number }) }
+  }
+
+  :behind(reach.next_in(id.stream))
+}
+
+fn gaps(found: Map<ChangeId, Found>, applied: Point) -> List<Entry> {
+  claim every entry in result { not applied.includes(entry.id) }
+
+  var needed = applied
+  for _, file in found {
+    if file is :whole(summary) { needed = needed.joined(summary.needs) }
+  }
+
+  var all = List<Entry>(), seen = applied
+  for id in found.keys().sorted_by(id => id.number) {
+    invariant seen.covers(applied)
+
+    if seen.includes(id) { continue }
+    next = seen.next_in(id.stream)
+    if next != id { all.push(Entry { id: next, verdict: :gap(id.number - 1) }) }
+    seen = seen.moved_to(id)
+  }
+
+  for stream in Stream.all {
+    last = needed.at(stream)
+    if last > seen.at(stream) {
+      all.push(Entry { id: seen.next_in(stream), verdict: :gap(last) })
+    }
+  }
+
+  all
+}
