@@ -12,6 +12,7 @@ pub fn catch_up(standby: Store, delay: Duration) -> Outcome {
   files = Inbox.open(standby.inbox_folder())
   loop {
     current = standby.load_recovered()
+    current.check_is_standby()
     match window.look(files, current, cutoff) {
       :ready(arrived) => standby.commit(arrived, cutoff)
       :held(holds) => return Outcome { applied: current.applied, holds }

@@ -5,7 +5,7 @@ import cli
 import io
 import ./applier
 import ./inbox { Inbox }
-import ./state { State, StopOrder }
+import ./state { Promotion, State, StopOrder }
 import ./store { Store }
 import ./streams { ChangeId }
 import ./wording
@@ -18,6 +18,7 @@ type Command =
   | export(dir: cli.File)        // print the positions and the records, all from one commit
   | stop(dir: cli.File, Stop)    // order a stop, which with no option is where the standby is now
   | resume(dir: cli.File)        // lift every stop order
+  | promote(dir: cli.File)       // make this copy the main one, and list the unapplied changes
 
 data Init {
   delay: Delay = 1h,  // how old a change has to be
@@ -56,7 +57,7 @@ fn Stop.order(self) -> StopOrder? {
 }
 
 fn print_state(current: State) {
-  Console.print("standby, {current.delay} behind")
+  Console.print(wording.role(current))
   Console.print("applied {current.applied}")
   for order in current.stops { Console.print(wording.stop_order(order)) }
 }
@@ -73,6 +74,18 @@ fn status(standby: Store) {
   for line in wording.unapplied(survey, current, Clock.now()) { Console.print(line) }
 }
 
+fn promote(standby: Store) {
+  promoted = standby.promote(current => {
+    survey = Inbox.open(standby.inbox_folder()).survey(current.applied)
+    now = Clock.now()
+    Promotion { at: now, unapplied: wording.unapplied(survey, current, now) }
+  })
+
+  print_state(promoted)
+  promotion = promoted.promotion else panic("a promotion that succeeds is in the state")
+  for line in promotion.unapplied { Console.print(line) }
+}
+
 fn perform(command: Command) -> u8 {
   match command {
     :init(dir, options) => Store(dir.path()).create(options.delay)
@@ -81,6 +94,7 @@ fn perform(command: Command) -> u8 {
     :export(dir) => io.with_stdout(add => Store(dir.path()).export(add))
     :stop(dir, options) => print_state(Store(dir.path()).stop(options.order()))
     :resume(dir) => Store(dir.path()).resume()
+    :promote(dir) => promote(Store(dir.path()))
   }
 
   0

@@ -11,12 +11,16 @@ pub type StopOrder = before(ChangeId) | at(Moment)
 
 pub StopOrder is Json
 
+// `unapplied` is the list as it was printed. It's kept so that it can't be lost with the output.
+pub data Promotion { at: Moment, unapplied: List<Text> }
+
 pub type State {
   pub readonly delay: time.Milliseconds,
   pub readonly applied: Point,
   // The latest time at which any applied change was made.
   pub readonly newest: Moment?,
   pub readonly stops: List<StopOrder>,
+  pub readonly promotion: Promotion?,
   // The writes of the last commit, until the record files are known to have them.
   pub readonly unfinished: List<Write>,
 }
@@ -29,6 +33,11 @@ pub type State {
   // The positions never go back, and only `advance` moves them.
   claim every method { @applied.covers(old @applied) }
   claim every method except [advance] { @applied == old @applied and @newest == old @newest }
+  // A promotion is for good, and leaves recovery nothing to write over the new main copy's records.
+  claim every method {
+    if old @promotion is not none { @promotion == old @promotion and @applied == old @applied }
+  }
+  claim @promotion is none or @unfinished.is_empty()
 
 pub State is Json { is_saved = true }
 
@@ -36,7 +45,7 @@ pub State is Json { is_saved = true }
 pub type Arrived = Map<ChangeId, Change>
 
 pub fn State.new(delay: Duration) -> State {
-  State { delay, applied: Point {}, newest: none, stops: [], unfinished: [] }
+  State { delay, applied: Point {}, newest: none, stops: [], promotion: none, unfinished: [] }
 }
 
 fn is_past(order: StopOrder, applied: Point, newest: Moment?) -> Bool {
@@ -54,18 +63,19 @@ fn StopOrder.forbids(self, id: ChangeId, made: Moment) -> Bool {
 }
 
 // Why a change can't be used, even if all that it needs has been applied.
-pub type Obstacle = missing | damaged(why: Text) | stopped | too_young(made: Moment)
+pub type Obstacle = missing | damaged(why: Text) | promoted | stopped | too_young(made: Moment)
 
 // `cutoff` is the latest time at which a change that's old enough was made.
 pub fn State.obstacle(self, id: ChangeId, made: Moment, cutoff: Moment) -> Obstacle? {
   claim (result is none) == @allows(id, made, cutoff)
 
+  if @promotion is not none { return :promoted }
   if @stops.any(order => order.forbids(id, made)) { return :stopped }
   if made > cutoff { :too_young(made) } else { none }
 }
 
 spec fn State.allows(self, id: ChangeId, made: Moment, cutoff: Moment) -> Bool {
-  made <= cutoff and every order in @stops { not order.forbids(id, made) }
+  @promotion is none and made <= cutoff and every order in @stops { not order.forbids(id, made) }
 }
 
 // Returns the changes that may be applied, once those that they need are.
@@ -115,6 +125,15 @@ pub fn State.advance(edit self, arrived: Arrived, cutoff: Moment) {
   }
 
   target = planner.furthest(@applied, @usable(arrived, cutoff))
+
+  // A stream only moves to a change that's allowed, so after a promotion none moves.
+  prove every stream: Stream {
+    if target.at(stream) > @applied.at(stream) {
+      spec id = ChangeId { stream, number: target.at(stream) }
+      arrived.get(id) is some(change) and @allows(id, change.made, cutoff)
+    }
+  }
+
   @newest = @newest_at(target, arrived)
   for stream in Stream.all {
     for before in @applied.at(stream)..target.at(stream) {
@@ -140,28 +159,49 @@ fn State.newest_at(self, target: Point, arrived: Arrived) -> Moment? {
 pub fn State.finish(edit self) { @unfinished.clear() }
 
 pub table Refusal | message: LogLine {
-  too_late        | "it's too late for that order, so it wasn't saved. With no option, stop holds the standby where it is"
+  too_late        | "that order is too late, and wasn't saved. With no option, stop holds the standby here"
+  promoted        | "this copy has been promoted, and is no longer a standby"
 }
 
 pub Refusal is Shown {
   fn text(self) -> LogLine { @message }
 }
 
+pub fn State.check_is_standby(self) {
+  if @promotion is not none { fail Refusal.promoted }
+}
+
 // Refuses an order that the standby has already passed, so that nobody takes the mistake for
 // stopped.
 pub fn State.stop(edit self, order: StopOrder) {
-  claim fails == is_past(order, @applied, @newest)
+  claim fails == (@promotion is not none or is_past(order, @applied, @newest))
   claim if succeeds { @stops.has(order) }
 
+  @check_is_standby()
   if is_past(order, @applied, @newest) { fail Refusal.too_late }
   @stops.push_unique(order)
 }
 
 // Holds every stream where it is.
 pub fn State.stop_here(edit self) {
-  claim every stream: Stream { @stops.has(:before(@applied.next_in(stream))) }
+  claim fails == (@promotion is not none)
+  claim if succeeds {
+    every stream: Stream { @stops.has(:before(@applied.next_in(stream))) }
+  }
 
+  @check_is_standby()
   for stream in Stream.all { @stops.push_unique(:before(@applied.next_in(stream))) }
 }
 
-pub fn State.resume(edit self) { @stops.clear() }
+pub fn State.resume(edit self) {
+  @check_is_standby()
+  @stops.clear()
+}
+
+// A second promotion changes nothing.
+pub fn State.promote(edit self, promotion: Promotion) {
+  require @unfinished.is_empty()
+  claim @promotion == (old @promotion else promotion)
+
+  if @promotion is none { @promotion = promotion }
+}

@@ -12,7 +12,7 @@ import file_changes
 import io
 import json
 import ./changes { Key, Write }
-import ./state { Arrived, State, StopOrder }
+import ./state { Arrived, Promotion, State, StopOrder }
 import ./streams { Stream }
 
 pub type Store { top: Path }
@@ -107,9 +107,19 @@ pub fn Store.stop(self, order: StopOrder?) -> State {
 
 pub fn Store.resume(self) { _ = @update((edit current) => current.resume()) }
 
+// Makes this copy the main one, at the positions that it has. `describe` is given the recovered
+// state, and isn't called if the copy has been promoted already.
+pub fn Store.promote<E>(self, describe: fn(State) -> Promotion fails E) -> State {
+  _lock = @lock_and_recover()
+  recovered = @load()
+  promotion = recovered.promotion else describe(recovered)
+
+  // An earlier promotion is saved again, since its run may have ended before it was durable.
+  @update((edit current) => current.promote(promotion))
+}
+
 // Writes the positions and then every record, as lines of JSON. They're all from the same commit.
 pub fn Store.export(self, add: fn([u8]) fails io.Error) {
-  _ = @load()  // This explains a folder that isn't a standby better than the lock would.
   _lock = @lock_and_recover()
   add("\{\"applied\":{json.encode(@load().applied)}}\n")
   for stream in Stream.all {
@@ -127,6 +137,7 @@ pub fn Store.export(self, add: fn([u8]) fails io.Error) {
 
 // While the result is held, nobody else moves the positions or changes the record files.
 fn Store.lock_and_recover(self) -> io.Lock {
+  if not io.exists(@state_file()) { fail @not_made() }
   lock = io.lock("{@records_folder()}/")
   if not @load().unfinished.is_empty() {
     // The run that saved this state may have ended before it was durable.

@@ -4,6 +4,14 @@ import ./backlog { Entry, Reason, Survey }
 import ./state { Obstacle, State, StopOrder }
 import ./window { Hold }
 
+pub fn role(current: State) -> Text {
+  if current.promotion is some(promotion) {
+    "main, promoted at {promotion.at}"
+  } else {
+    "standby, {current.delay} behind"
+  }
+}
+
 pub fn hold(held: Hold, delay: Duration) -> Text {
   "{held.stream}: waiting for {held.by}, which is {obstacle(held.obstacle, delay)}"
 }
@@ -45,6 +53,7 @@ fn obstacle(own: Obstacle, delay: Duration) -> Text {
   match own {
     :missing => "missing"
     :damaged(why) => "damaged ({printf.replace_control_chars(why)})"
+    :promoted => "shut out by the promotion"
     :stopped => "held by a stop order"
     :too_young(made) => "not due until {made + delay}"
   }

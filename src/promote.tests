@@ -1,0 +1,92 @@
+// Promotion, through the real main.
+import sim
+import server/scenarios { power_loss, remove_file, run_command, wait, write_file }
+import ./scene { apply, output_of, record, refusal, ship, with_commit_waiting, with_standby }
+
+with scenarios
+
+// The first line has the time of the promotion, which varies.
+fn promote() -> List<Text> {
+  lines = output_of("promote s").lines().map(line => copy line)
+  expect lines[0].starts_with("main, promoted at 2027-03-01T")
+  copy lines[1..]
+}
+
+const before_commit: List<Text> = [
+  "applied policies-1 claims-0 payments-0",
+  "policies-2: made 2027-03-01T07:00:00.000Z, puts 1, deletes 1, ready",
+  "claims-1: made 2027-03-01T07:00:00.000Z, puts 1, deletes 0, ready",
+]
+
+// The promotion and the record files have to be both from before the commit, or both from after it.
+fn expect_whole(listed: [Text]) {
+  records = [record("policies/P-1"), record("policies/P-2"), record("claims/C-1")]
+  if listed == before_commit {
+    expect records == ["\"old\"\n", "\"old\"\n", none]
+  } else {
+    expect listed == ["applied policies-2 claims-1 payments-0"]
+    expect records == ["\"new\"\n", none, "\"new\"\n"]
+  }
+}
+
+test "promotion applies nothing, and lists what's left" {
+  with_commit_waiting(() => {
+    ship("payments-2", at: "08:30")
+    expect promote()
+      == before_commit + [
+        "payments-1: missing",
+        "payments-2: made 2027-03-01T08:30:00.000Z, puts 0, deletes 0, not due until 2027-03-01T09:30:00.000Z",
+      ]
+    expect record("policies/P-1") == "\"old\"\n"
+  })
+}
+
+test "neither a restart, a late file nor a command gets past a promotion" {
+  command = each("apply s", "apply s --delay 0s", "resume s", "stop s", "stop s --before claims-5")
+  with_commit_waiting(() => {
+    first = output_of("promote s")
+    power_loss()
+    ship("payments-1", put: `"Y-1":1`)
+    remove_file("s/inbox/claims-1.json")
+    wait(2h)
+    expect run_command(command)
+      == refusal("this copy has been promoted, and is no longer a standby")
+    expect output_of("promote s") == first and record("payments/Y-1") is none
+    expect output_of("status s").ends_with("puts 1, deletes 0, shut out by the promotion\n")
+  })
+}
+
+test "promotion finishes an interrupted commit, and the records are never written again" {
+  with_commit_waiting(() => {
+    _ = simulate(() => run_command("apply s"))
+    listed = promote()
+    power_loss()
+    expect_whole(listed)
+
+    write_file("s/records/policies/P-1.json", "7\n")
+    _ = run_command("apply s")
+    _ = output_of("export s")
+    expect record("policies/P-1") == "7\n"
+  })
+}
+
+test "whatever fails, a promotion that was reported lasts" {
+  with_commit_waiting(() => {
+    first = simulate(() => run_command("promote s"))
+    reported = if first.exit_code == 0 { first.stdout } else { output_of("promote s") }
+    power_loss()
+    expect run_command("apply s").exit_code == 1
+    expect output_of("promote s") == reported and promote() == before_commit
+  })
+}
+
+test "a promotion that races a commit comes wholly before it or after it" {
+  (first, second) = each(("apply s", "promote s"), ("promote s", "apply s"))
+  operation = each(1..=120)
+  with_commit_waiting(() => {
+    (_, other) =
+      sim.pause_at_file_operation(operation, 1s, () => run_command(first), _ => run_command(second))
+    if operation == 120 { expect other is none }  // So no operation was left out.
+    expect_whole(promote())
+  })
+}
