@@ -1,4 +1,6 @@
 // Brings a standby as far forward as it may go.
+import io
+import tasks
 import ./inbox { Inbox }
 import ./store { Store }
 import ./streams { Point }
@@ -10,7 +12,7 @@ pub data Outcome { applied: Point, holds: List<Hold> }
 pub fn catch_up(standby: Store, delay: Duration) -> Outcome {
   cutoff = Clock.now() - delay
   files = Inbox.open(standby.inbox_folder())
-  loop {
+  while not tasks.is_canceled() {
     current = standby.load_recovered()
     current.check_is_standby()
     match window.look(files, current, cutoff) {
@@ -18,4 +20,6 @@ pub fn catch_up(standby: Store, delay: Duration) -> Outcome {
       :held(holds) => return Outcome { applied: current.applied, holds }
     }
   }
+
+  fail io.error(standby.top, :canceled)
 }

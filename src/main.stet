@@ -3,7 +3,9 @@
 // Keeps a copy of an insurer's records a set time behind the main one. README.md has the commands.
 import cli
 import io
+import sockets
 import ./applier
+import ./daemon
 import ./inbox { Inbox }
 import ./state { Promotion, State, StopOrder }
 import ./store { Store }
@@ -14,6 +16,7 @@ import ./wording
 type Command =
   | init(dir: cli.File, Init)    // make an empty standby
   | apply(dir: cli.File, Apply)  // apply all that may be applied now
+  | run(dir: cli.File)           // keep applying changes as they come due
   | status(dir: cli.File)        // show the positions, and why each change is waiting
   | export(dir: cli.File)        // print the positions and the records, all from one commit
   | stop(dir: cli.File, Stop)    // order a stop, which with no option is where the standby is now
@@ -86,10 +89,18 @@ fn promote(standby: Store) {
   for line in promotion.unapplied { Console.print(line) }
 }
 
+// Cancels the work at a signal, and gives a commit that's under way a minute to finish.
+fn until_signal<R, E>(work: fn() -> R fails E) -> R {
+  (result, received) = sockets.until_signal([:int, :term, :hup], 1m, work)
+  if received is some(signal) { Signals.exit_with_signal(signal) }
+  result
+}
+
 fn perform(command: Command) -> u8 {
   match command {
     :init(dir, options) => Store(dir.path()).create(options.delay)
-    :apply(dir, options) => return apply(Store(dir.path()), options)
+    :apply(dir, options) => return until_signal(() => apply(Store(dir.path()), options))
+    :run(dir) => until_signal(() => daemon.run(Store(dir.path())))
     :status(dir) => status(Store(dir.path()))
     :export(dir) => io.with_stdout(add => Store(dir.path()).export(add))
     :stop(dir, options) => print_state(Store(dir.path()).stop(options.order()))

@@ -11,11 +11,12 @@ import error
 import file_changes
 import io
 import json
+import tasks
 import ./changes { Key, Write }
 import ./state { Arrived, Promotion, State, StopOrder }
 import ./streams { Stream }
 
-pub type Store { top: Path }
+pub type Store { pub readonly top: Path }
 
 pub fn Store.new(top: Path) -> Store { Store { top } }
 
@@ -91,8 +92,12 @@ pub fn Store.load_recovered(self) -> State {
 // not as it was when the changes were read.
 pub fn Store.commit(self, arrived: Arrived, cutoff: Moment) {
   _lock = @lock_and_recover()
-  committed = @update((edit current) => current.advance(arrived, cutoff))
-  @finish(committed.unfinished)
+
+  // A signal waits for this, so that a clean shutdown leaves nothing to recover.
+  tasks.uncanceled(forever, () => {
+    committed = @update((edit current) => current.advance(arrived, cutoff))
+    @finish(committed.unfinished)
+  })
 }
 
 // Saves a stop order, or with none holds every stream where it is. This doesn't take the lock on

@@ -1,0 +1,74 @@
+// Keeps applying changes as they arrive and come due.
+import error
+import file_watch { TreeWatch }
+import io
+import system
+import tasks
+import ./applier { Outcome }
+import ./state { Refusal }
+import ./store { Store }
+import ./wording
+
+// The kernel doesn't report a file that another machine writes over NFS, and a sleep doesn't notice
+// that the clock was set. So the daemon looks this often anyway.
+const longest_wait = 10s
+
+// A burst of files is left this long to land, so that it makes one commit.
+const settling_time = 200ms
+const retry_time = 5s
+
+// Runs until the copy is promoted or the task is canceled. It outlasts trouble with the disk, since
+// that may pass, but fails if the state is damaged or gone.
+pub fn run(standby: Store) {
+  delay = standby.load().delay
+
+  // The watch begins before the first look, so nothing arrives unseen between the two. It covers
+  // the state file as well as the inbox, which is how a resume or a promotion is noticed.
+  var watch = file_watch.watch_tree(standby.top, ["/records"])
+  var logged = List<Text>()
+  while not tasks.is_canceled() {
+    outcome = applier.catch_up(standby, delay) catch e {
+      match e {
+        Refusal(refusal) => return Log.line("{refusal}")
+        io.Error(trouble) => {
+          if tasks.is_canceled() { return }
+          log_news(edit logged, ["will try again: {trouble}"])
+          _ = tasks.sleep(retry_time)
+          continue
+        }
+        error.Error(fatal) => fail fatal
+      }
+    }
+
+    damage = outcome.holds.filter(hold => hold.obstacle is :damaged(_))
+    log_news(
+      edit logged,
+      ["applied {outcome.applied}"] + damage.map(hold => wording.hold(hold, delay)),
+    )
+    wait_for_news(edit watch, time_to_next_due(outcome, delay))
+  }
+}
+
+// Logs the lines that weren't in the last report.
+fn log_news(edit logged: List<Text>, take report: List<Text>) {
+  for line in report {
+    if not logged.has(line) { Log.line(system.unquoted_line(line)) }
+  }
+
+  logged = report
+}
+
+fn time_to_next_due(outcome: Outcome, delay: Duration) -> Duration {
+  now = Clock.now()
+  var soonest = longest_wait
+  for hold in outcome.holds {
+    if hold.obstacle is :too_young(made) { soonest = min(soonest, made + delay - now) }
+  }
+
+  soonest
+}
+
+fn wait_for_news(edit watch: TreeWatch, longest: Duration) {
+  _ = tasks.limit_waits(longest, () => watch.next())
+  _ = tasks.sleep(settling_time)
+}

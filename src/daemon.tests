@@ -1,0 +1,89 @@
+import sim
+import time
+import server/scenarios {
+  becomes_true, consistently, move_clock, set_disk_fault, start_command, wait, write_file,
+}
+import ./scene { output_of, record, ship, with_commit_waiting, with_standby }
+
+with scenarios
+
+test "a change is applied when it comes due, and a late file as soon as it lands" {
+  with_standby(() => {
+    process = start_command("run s")
+    ship("claims-1", at: "08:02", put: `"C-1":1`)
+    ship("claims-3", put: `"C-3":3`)
+    wait(time_until("09:02") - 1s)
+    expect record("claims/C-1") is none
+    expect becomes_true(2s, () => record("claims/C-1") == "1\n")
+    expect consistently(22s, () => record("claims/C-3") is none)
+
+    ship("claims-2")
+    expect becomes_true(1s, () => record("claims/C-3") == "3\n")
+    process.signal(:term)
+    expect process.wait_for_exit(5s) == 143
+  })
+}
+
+fn time_until(time_of_day: Str) -> Duration {
+  moment = time.parse("2027-03-01T{time_of_day}:00Z") else panic("a test gives a time")
+  moment - Moment.from_ms(scenarios.checkpoint().at)
+}
+
+test "a running applier obeys stop, resume and promote" {
+  with_standby(() => {
+    process = start_command("run s")
+    wait(1s)
+    _ = output_of("stop s --before claims-1")
+    ship("claims-1", put: `"C-1":1`)
+    expect consistently(22s, () => record("claims/C-1") is none)
+    _ = output_of("resume s")
+    expect becomes_true(1s, () => record("claims/C-1") == "1\n")
+    _ = output_of("promote s")
+    expect process.wait_for_exit(1s) == 0
+    expect start_command("run s").wait_for_exit(1s) == 0
+  })
+}
+
+test "it notices that the clock has been set" {
+  with_standby(() => {
+    ship("claims-1", at: "09:00", put: `"C-1":1`)
+    _ = start_command("run s")
+    wait(1s)
+    move_clock(1h)
+    expect becomes_true(11s, () => record("claims/C-1") == "1\n")
+  })
+}
+
+test "it outlasts a full or failing disk" {
+  with_commit_waiting(() => {
+    set_disk_fault(each(:full, :error))
+    process = start_command("run s")
+    wait(30s)
+    expect process.stderr().count("will try again") == 1
+    set_disk_fault(:ok)
+    expect becomes_true(6s, () => record("claims/C-1") == "\"new\"\n")
+  })
+}
+
+test "it logs a damaged file once, and ends at a damaged state" {
+  with_standby(() => {
+    write_file("s/inbox/claims-1.json", "")
+    process = start_command("run s")
+    wait(1m)
+    expect process.stderr().count("claims-1, which is damaged") == 1
+    write_file("s/state.json", "")
+    expect process.wait_for_exit(1s) == 1
+  })
+}
+
+test "SIGTERM in the middle of a commit leaves nothing to recover" {
+  command = each("run s", "apply s")
+  operation = each(1..=120)
+  with_commit_waiting(() => {
+    process = start_command(command)
+    _ = sim.pause_at_file_operation(operation, 1s, () => wait(2s), _ => process.signal(:term))
+    process.signal(:term)
+    _ = process.wait_for_exit(5s)
+    expect not output_of("status s").contains("still to be finished")
+  })
+}
