@@ -10,6 +10,8 @@ pub type Reading = whole(Change, size: Size) | missing | damaged(why: Text)
 
 pub fn Inbox.open(path: Path) -> Inbox { Inbox { folder: io.Folder.open_to_read(path) } }
 
+pub fn Inbox.open_to_prune(path: Path) -> Inbox { Inbox { folder: io.Folder.open_to_edit(path) } }
+
 // Fails if the trouble is with the disk or the process, and not with this file.
 pub fn Inbox.read(self, id: ChangeId) -> Reading {
   contents = @folder.read(changes.file_name(id)) catch e {
@@ -43,4 +45,22 @@ pub fn Inbox.survey(self, applied: Point) -> Survey {
   }
 
   survey
+}
+
+// Removes the files of the changes that a point includes, and returns how many there were.
+pub fn Inbox.prune(self, applied: Point) -> Size {
+  claim before io.Folder.remove(_, name, _) {
+    changes.id_of_file(name) is some(id) and applied.includes(id)
+  }
+
+  var count = 0
+  for name in @folder.list_names() {
+    if changes.id_of_file(name) is some(id) and applied.includes(id) {
+      @folder.remove(name, durable: false)
+      count += 1
+    }
+  }
+
+  @folder.sync()
+  count
 }

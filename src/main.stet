@@ -22,6 +22,7 @@ type Command =
   | stop(dir: cli.File, Stop)    // order a stop, which with no option is where the standby is now
   | resume(dir: cli.File)        // lift every stop order
   | promote(dir: cli.File)       // make this copy the main one, and list the unapplied changes
+  | prune(dir: cli.File)         // remove the inbox's files that have been applied
 
 data Init {
   delay: Delay = 1h,  // how old a change has to be
@@ -89,6 +90,12 @@ fn promote(standby: Store) {
   for line in promotion.unapplied { Console.print(line) }
 }
 
+fn prune(standby: Store) {
+  applied = standby.load_durable().applied
+  count = Inbox.open_to_prune(standby.inbox_folder()).prune(applied)
+  Console.print("removed {count.with_noun("file", "files")}")
+}
+
 // Cancels the work at a signal, and gives a commit that's under way a minute to finish.
 fn until_signal<R, E>(work: fn() -> R fails E) -> R {
   (result, received) = sockets.until_signal([:int, :term, :hup], 1m, work)
@@ -106,6 +113,7 @@ fn perform(command: Command) -> u8 {
     :stop(dir, options) => print_state(Store(dir.path()).stop(options.order()))
     :resume(dir) => Store(dir.path()).resume()
     :promote(dir) => promote(Store(dir.path()))
+    :prune(dir) => prune(Store(dir.path()))
   }
 
   0

@@ -1,6 +1,8 @@
 // These tests run the real main on a simulated machine.
-import server/scenarios { CommandResult, check_all_or_nothing, read_file, run_command, write_file }
-import ./scene { on_empty_machine, output_of, refusal, ship, with_standby }
+import server/scenarios {
+  CommandResult, check_all_or_nothing, power_loss, read_file, run_command, write_file,
+}
+import ./scene { on_empty_machine, output_of, refusal, ship, with_commit_waiting, with_standby }
 
 with scenarios
 
@@ -66,5 +68,25 @@ test "the highest number can be listed" {
   with_standby(() => {
     ship("claims-9223372036854775807")
     expect output_of("status s").contains("claims-1 to claims-9223372036854775806: missing")
+  })
+}
+
+test "prune removes only the files that have been applied" {
+  with_commit_waiting(() => {
+    write_file("s/inbox/policies-01.json", "")
+    expect output_of("prune s") == "removed 1 file\n"
+    expect read_file("s/inbox/policies-1.json") is none
+    expect read_file("s/inbox/policies-01.json") is not none
+    expect scene.apply() == "policies-2 claims-1 payments-0"
+  })
+}
+
+test "whatever interrupts a commit, pruning afterward loses no change" {
+  with_commit_waiting(() => {
+    _ = simulate(() => run_command("apply s"))
+    _ = output_of("prune s")
+    power_loss()
+    expect scene.apply() == "policies-2 claims-1 payments-0"
+    expect scene.record("claims/C-1") == "\"new\"\n"
   })
 }

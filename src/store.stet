@@ -80,6 +80,12 @@ fn Store.decode(self, saved: [u8]) -> State {
 
 fn encode(current: State) -> Text { "{json.encode(current)}\n" }
 
+// Returns a state that a power loss can't undo. One that `load` returns may come from a run that
+// ended before it was synced.
+pub fn Store.load_durable(self) -> State {
+  @update((edit _) => {})
+}
+
 // Returns a state whose positions the record files have reached.
 pub fn Store.load_recovered(self) -> State {
   current = @load()
@@ -145,8 +151,7 @@ fn Store.lock_and_recover(self) -> io.Lock {
   if not io.exists(@state_file()) { fail @not_made() }
   lock = io.lock("{@records_folder()}/")
   if not @load().unfinished.is_empty() {
-    // The run that saved this state may have ended before it was durable.
-    committed = @update((edit _) => {})
+    committed = @load_durable()
     for stream in Stream.all { _ = file_changes.remove_temps(@folder_of(stream)) }
     @finish(committed.unfinished)
   }
