@@ -4,7 +4,7 @@ import json { Json }
 import time
 import ./changes { Change, Write }
 import ./planner
-import ./streams { ChangeId, Point, Stream }
+import ./streams { ChangeId, Point, Position, Stream }
 
 // Forbids a change and those after it in its stream, or every change made at or after a time.
 pub type StopOrder = before(ChangeId) | at(Moment)
@@ -116,6 +116,13 @@ pub fn State.advance(edit self, arrived: Arrived, cutoff: Moment) {
     if (old self).may_reach(other, arrived, cutoff) { @applied.covers(other) }
   }
 
+  // The commit has the writes of just the changes that it passes, in each stream's order.
+  claim @unfinished
+    == old @unfinished
+      + writes_of(:policies, old @applied.policies, @applied.policies, arrived)
+      + writes_of(:claims, old @applied.claims, @applied.claims, arrived)
+      + writes_of(:payments, old @applied.payments, @applied.payments, arrived)
+
   // No applied change is later than `newest`, which a stop order's time is compared with.
   claim if old @newest is some(was) { @newest is some(now) and now >= was }
   claim every id, change in arrived {
@@ -136,12 +143,30 @@ pub fn State.advance(edit self, arrived: Arrived, cutoff: Moment) {
 
   @newest = @newest_at(target, arrived)
   for stream in Stream.all {
-    for before in @applied.at(stream)..target.at(stream) {
-      @unfinished.extend(arrived[ChangeId { stream, number: before + 1 }].writes)
-    }
+    @unfinished.append(writes_between(stream, @applied.at(stream), target.at(stream), arrived))
   }
 
   @applied = target
+}
+
+// The writes of a stream's changes after `from` and up to `to`, in order.
+spec fn writes_of(stream: Stream, from: Position, to: Position, arrived: Arrived) -> [Write] {
+  if to <= from { return [] }
+  change = arrived.get(ChangeId { stream, number: to }) else return []
+  writes_of(stream, from, to - 1, arrived) + change.writes
+}
+
+fn writes_between(stream: Stream, from: Position, to: Position, arrived: Arrived) -> List<Write> {
+  claim result == writes_of(stream, from, to, arrived)
+
+  var writes = List<Write>()
+  for before in from..to {
+    invariant writes == writes_of(stream, from, before, arrived)
+
+    writes.extend(arrived[ChangeId { stream, number: before + 1 }].writes)
+  }
+
+  writes
 }
 
 fn State.newest_at(self, target: Point, arrived: Arrived) -> Moment? {

@@ -97,6 +97,11 @@ pub fn Store.load_recovered(self) -> State {
 // Advances as far as these changes allow. That's decided on the state as it is under its lock, and
 // not as it was when the changes were read.
 pub fn Store.commit(self, arrived: Arrived, cutoff: Moment) {
+  // The record files are only given writes that have been committed, here or in recovery.
+  claim before Store.finish(_, writes) {
+    last Store.update returned saved and writes == saved.unfinished
+  }
+
   _lock = @lock_and_recover()
 
   // A signal waits for this, so that a clean shutdown leaves nothing to recover.
@@ -148,6 +153,10 @@ pub fn Store.export(self, add: fn([u8]) fails io.Error) {
 
 // While the result is held, nobody else moves the positions or changes the record files.
 fn Store.lock_and_recover(self) -> io.Lock {
+  claim before Store.finish(_, writes) {
+    last Store.update returned saved and writes == saved.unfinished
+  }
+
   if not io.exists(@state_file()) { fail @not_made() }
   lock = io.lock("{@records_folder()}/")
   if not @load().unfinished.is_empty() {
@@ -161,6 +170,9 @@ fn Store.lock_and_recover(self) -> io.Lock {
 
 // Only the last write to each record is made, so repeating this never takes a record back.
 fn Store.finish(self, writes: [Write]) {
+  // The state only forgets the writes once they've been synced.
+  claim before Store.update(_, _) { io.sync_all returned _ }
+
   var done = Set<(Stream, Key)>(), to_sync = List<Path>()
   for write in reverse writes {
     if not done.add((write.stream, write.key)) { continue }
