@@ -116,6 +116,16 @@ pub fn State.advance(edit self, arrived: Arrived, cutoff: Moment) {
     if (old self).may_reach(other, arrived, cutoff) { @applied.covers(other) }
   }
 
+  // The mistake that an operator stopped never arrives. This doesn't rely on `forbids`.
+  claim every order in @stops {
+    match order {
+      :before(first) => @applied.at(first.stream) < first.number
+      :at(limit) => every id, change in arrived {
+        if old @applied.at(id.stream) < id.number <= @applied.at(id.stream) { change.made < limit }
+      }
+    }
+  }
+
   // The commit has the writes of just the changes that it passes, in each stream's order.
   claim @unfinished
     == old @unfinished
@@ -199,7 +209,12 @@ pub fn State.check_is_standby(self) {
 // Refuses an order that the standby has already passed, so that nobody takes the mistake for
 // stopped.
 pub fn State.stop(edit self, order: StopOrder) {
-  claim fails == (@promotion is not none or is_past(order, @applied, @newest))
+  claim succeeds
+    == (@promotion is none and match order {
+      :before(first) => @applied.at(first.stream) < first.number
+      :at(limit) => if @newest is some(made) { made < limit } else { true }
+    })
+
   claim if succeeds { @stops.has(order) }
 
   @check_is_standby()
