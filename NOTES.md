@@ -17,3 +17,18 @@ SPEC.md is a short brief. These are the choices that its owner should confirm.
 5. A stop order that was accepted survives any restart, and no file gets past it, however late it comes.
 6. A promotion survives any restart, and no change is applied after it.
 7. Promotion lists every change that it leaves unapplied.
+
+## Other rules
+- A stop order that the standby has already passed is refused and isn't saved, so the standby keeps going.
+- A stop order only counts once `stop` has exited with 0. On a full disk it can't be saved, and nor can a commit.
+- Stop orders add up, so a later one never loosens an earlier one. `--at` and `--before` can't be given together.
+- Each change has to be old enough itself. One that's dated far ahead holds its stream until then.
+- A file that hasn't been applied may be replaced. One for a change that has been applied is ignored, even if it differs.
+- A change file is damaged if it has an unknown field, has no `needs`, both puts and deletes one key, may not be read, or isn't a regular file.
+- Deleting a record that isn't there succeeds. A record's value is kept as it came, without the spaces between its parts.
+- A file with a name that isn't a change's is never read, but `status` and `promote` list it unless it begins with a dot.
+- After a promotion, `apply`, `stop` and `resume` are refused, and `run` exits with 0. `status` also shows the files that came later.
+- `run` tries again every 5 s after trouble with the disk, and exits with 1 if the state is damaged or gone. It looks at least every 10 s, for files that inotify doesn't report.
+- SIGTERM, SIGINT and SIGHUP give a commit that's under way a minute to finish.
+- Commits and promotion wait for an export, or for anyone who has an flock on records/. A stop order doesn't.
+- `init` refuses a folder that has a state or any records.
