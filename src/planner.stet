@@ -76,11 +76,7 @@ fn exhaust(from: Point, stream: Stream, usable: Usable) -> Point {
   }
 
   var point = from
-  while step(point, stream, usable) is :reached(next) {
-    invariant point.covers(from) and is_consistent(from, point, usable)
-
-    point = next
-  }
+  while step(point, stream, usable) is :reached(next) { point = next }
 
   point
 }

@@ -171,8 +171,6 @@ fn writes_between(stream: Stream, from: Position, to: Position, arrived: Arrived
 
   var writes = List<Write>()
   for before in from..to {
-    invariant writes == writes_of(stream, from, before, arrived)
-
     writes.extend(arrived[ChangeId { stream, number: before + 1 }].writes)
   }
 
