@@ -74,7 +74,15 @@ test "the longest key can be saved" {
 test "nothing is applied on a damaged state" {
   with_standby(() => {
     ship("claims-1", put: `"C-1":1`)
-    write_file("s/state.json", each("", "\{}", `{"delay":0,"applied":{}}`))
+    write_file(
+      "s/state.json",
+      each(
+        "",
+        "\{}",
+        `{"delay":0,"applied":{}}`,
+        `{"delay":0,"applied":{"payments":9223372036854775807},"stops":[],"unfinished":[]}`,
+      ),
+    )
     result = run_command("apply s")
     expect result.exit_code == 1 and result.stderr.contains("is damaged")
     expect record("claims/C-1") is none

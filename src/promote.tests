@@ -90,3 +90,20 @@ test "a promotion that races a commit comes wholly before it or after it" {
     expect_whole(promote())
   })
 }
+
+test "a state file that's swapped during a promotion doesn't make it panic" {
+  operation = each(1..=40)
+  swapped = `{"delay":0,"applied":{"policies":1},"stops":[],`
+    + `"unfinished":[{"stream":"policies","key":"P-9","value":"9"}]}`
+  with_commit_waiting(() => {
+    (result, swap) = sim.pause_at_file_operation(
+      operation,
+      1m,
+      () => run_command("promote s"),
+      _ => write_file("s/state.json", swapped),
+    )
+
+    if operation == 40 { expect swap is none }  // So no operation was left out.
+    expect result.exit_code == 0 or result.stderr.contains("is damaged")
+  })
+}

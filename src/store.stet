@@ -16,6 +16,10 @@ import ./changes { Key, Write }
 import ./state { Arrived, Promotion, State, StopOrder }
 import ./streams { Stream }
 
+// A position counts files from 0, so only damage can put it this high, where counting on could
+// overflow.
+const impossible_position = 1 << 62
+
 pub type Store { pub readonly top: Path }
 
 pub fn Store.new(top: Path) -> Store { Store { top } }
@@ -73,9 +77,16 @@ fn Store.update<E>(self, change: readonly fn(edit State) fails E) -> State {
 }
 
 fn Store.decode(self, saved: [u8]) -> State {
-  json.decode_saved<State>(saved) catch e {
-    fail error.other("{@state_file().display()} is damaged: {e}")
+  current = json.decode_saved<State>(saved) catch e { fail @damaged("{e}") }
+  if Stream.all.any(stream => current.applied.at(stream) >= impossible_position) {
+    fail @damaged("no stream could have reached its positions")
   }
+
+  current
+}
+
+fn Store.damaged(self, why: LogLine) -> error.Error {
+  error.other("{@state_file().display()} is damaged: {why}")
 }
 
 fn encode(current: State) -> Text { "{json.encode(current)}\n" }
@@ -131,7 +142,13 @@ pub fn Store.promote<E>(self, describe: fn(State) -> Promotion fails E) -> State
   promotion = recovered.promotion else describe(recovered)
 
   // An earlier promotion is saved again, since its run may have ended before it was durable.
-  @update((edit current) => current.promote(promotion))
+  @update((edit current) => {
+    if current.applied != recovered.applied or not current.unfinished.is_empty() {
+      fail @damaged("something that doesn't hold the lock has changed it")
+    }
+
+    current.promote(promotion)
+  })
 }
 
 // Writes the positions and then every record, as lines of JSON. They're all from the same commit.
