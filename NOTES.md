@@ -1,13 +1,7 @@
 # Notes
 
 ## Open questions
-SPEC.md is a short brief. These are the choices that its owner should confirm.
-
-- **Whose clock says how old a change is?** Its age runs from the time that the main copy wrote in its file, by the standby's clock. So a file that arrives over an hour late is due at once, and a standby whose clock is set forward applies changes early.
-- **May changes need each other?** Yes. They're taken for one transaction, and go in the same commit or not at all.
-- **Can a stop order be lifted?** Yes, but only by the operator's `resume`, so that a false alarm doesn't cost the standby. A promotion can't be undone.
-- **Does promotion catch up first?** No. It applies nothing, since the mistake may be among what's waiting. To catch up to a stop order without waiting out the hour, the operator runs `apply --delay 0s` first.
-- **Where does a standby start?** Empty, with every stream at 0. Records that exist already have to be shipped as changes.
+None.
 
 ## Rules that must always hold
 1. No change is applied ahead of one that it needs, or across a gap in its stream.
@@ -19,6 +13,11 @@ SPEC.md is a short brief. These are the choices that its owner should confirm.
 7. Promotion lists every change that it leaves unapplied.
 
 ## Other rules
+- A change's age runs from the time that the main copy wrote in its file, by the standby's clock. So a file that arrives over an hour late is due at once, and a standby whose clock is set forward applies changes early.
+- Changes that need each other are one transaction, and go in the same commit or not at all.
+- Only the operator's `resume` lifts a stop order. A promotion can't be undone.
+- Promotion applies nothing, since the mistake may be among what's waiting. To catch up to a stop order without waiting out the hour, the operator runs `apply --delay 0s` first.
+- A standby starts empty, with every stream at 0. Records that exist already have to be shipped as changes.
 - A stop order that the standby has already passed is refused and isn't saved, so the standby keeps going.
 - A stop order only counts once `stop` has exited with 0. On a full disk it can't be saved, and nor can a commit.
 - Stop orders add up, so a later one never loosens an earlier one. `--at` and `--before` can't be given together.
