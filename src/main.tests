@@ -32,6 +32,25 @@ test "whatever fails, init makes a whole standby or none" {
   on_empty_machine(() => check_all_or_nothing("init s", reads: ["status s"]))
 }
 
+test "init refuses a second --delay, and makes nothing" {
+  on_empty_machine(() => {
+    expect run_command("init s --delay 2h --delay {each("0s", "2h")}") == delay_given_twice()
+    expect run_command("status s") == refusal(`"s" isn't a standby, since it has no state.json`)
+  })
+}
+
+test "apply refuses a second --delay, and applies nothing" {
+  with_commit_waiting(() => {
+    before = output_of("export s")
+    expect run_command("apply s --delay 2h --delay {each("0s", "2h")}") == delay_given_twice()
+    expect output_of("export s") == before
+  })
+}
+
+fn delay_given_twice() -> CommandResult {
+  CommandResult { exit_code: 2, stderr: "standby: --delay was given twice (see --help)\n" }
+}
+
 test "status says why each change is waiting" {
   with_standby(() => {
     ship("policies-1")

@@ -3,7 +3,7 @@ import sim
 import server/scenarios {
   check_all_or_nothing, check_concurrent, power_loss, run_command, write_file,
 }
-import ./scene { apply, output_of, record, ship, with_commit_waiting, with_standby }
+import ./scene { apply, output_of, record, refusal, ship, with_commit_waiting, with_standby }
 
 with scenarios
 
@@ -105,5 +105,58 @@ test "an order that races a commit is either obeyed or refused" {
 test "neither of two orders at once is lost" {
   with_standby(() => {
     check_concurrent("stop s --before claims-1", "stop s --before payments-1", reads: ["status s"])
+  })
+}
+
+// One mistake deleted a claim, and then its policy.
+fn with_two_deletions_waiting(scene: fn()) {
+  with_standby(() => {
+    ship("policies-1", put: `"P-1":{"holder":"Ada"}`)
+    ship("claims-1", at: "07:01", needs: `"policies":1`, put: `"C-1":{"cents":42000}`)
+    ship("claims-2", at: "07:30", needs: `"policies":1`, delete: `"C-1"`)
+    ship("policies-2", at: "07:31", needs: `"claims":2`, delete: `"P-1"`)
+    scene()
+  })
+}
+
+test "a stop that names two changes or two times holds both deletions" {
+  options = each(
+    "--before claims-2 --before policies-2",
+    "--at 2027-03-01T07:30:00Z --at 2027-03-01T07:45:00Z",
+  )
+
+  with_two_deletions_waiting(() => {
+    _ = output_of("stop s {options}")
+    expect apply() == "policies-1 claims-1 payments-0"
+    expect record("claims/C-1") is not none and record("policies/P-1") is not none
+  })
+}
+
+test "orders are listed once each in the order given, and one that's too late saves none" {
+  with_two_deletions_waiting(() => {
+    orders = "stop before claims-2\nstop before policies-2\n"
+    expect output_of("stop s --before claims-2 --before policies-2 --before claims-2")
+      == "standby, 3600s behind\napplied policies-0 claims-0 payments-0\n{orders}"
+    expect apply() == "policies-1 claims-1 payments-0"
+
+    expect run_command("stop s --before payments-1 --before claims-1 --before payments-9")
+      == refusal(
+        "the order to stop before claims-1 is too late, so no order was saved. "
+          + "With no option, stop holds the standby here"
+      )
+
+    expect output_of("stop s --at 2027-03-01T07:20:00Z --at 2027-03-01T07:45:00Z")
+      == "standby, 3600s behind\napplied policies-1 claims-1 payments-0\n{orders}"
+        + "stop at 2027-03-01T07:20:00.000Z\nstop at 2027-03-01T07:45:00.000Z\n"
+
+    ship("payments-1", at: "07:10", needs: `"claims":1`, put: `"Y-1":{"cents":100}`)
+    ship("payments-2", at: "07:25", needs: `"claims":1`, delete: `"Y-1"`)
+    expect output_of("apply s") == """
+      applied policies-1 claims-1 payments-1
+      policies: waiting for policies-2, which is held by a stop order
+      claims: waiting for claims-2, which is held by a stop order
+      payments: waiting for payments-2, which is held by a stop order
+
+      """
   })
 }
