@@ -27,13 +27,14 @@ fn File.need(self, stream: Int) -> Int {
   @needs.first_items(2).first_where(need => need.0 == stream)?.1 else 0
 }
 
+// A stop takes at most three orders, or nearly every one would be too late or hold everything.
 type Step =
   | land(File)
   | land_next(File)  // The file takes the lowest free number, so that most runs get somewhere.
   | spoil(StreamIndex, Number)
   | apply
-  | stop_before(StreamIndex, Number)
-  | stop_at(Hour)
+  | stop_before(first: (StreamIndex, Number), more: List<(StreamIndex, Number)>)
+  | stop_at(first: Hour, more: List<Hour>)
   | resume
   | pass_an_hour
   | restart
@@ -46,6 +47,7 @@ type Model {
   records: Map<Text, Text> = Map(),
   stops_before: List<(Int, Int)> = [],
   stops_at: List<Int> = [],
+  listed_stops: List<Text> = [],
 }
 
 fn Model.whole_file(self, stream: Int, number: Int) -> File? { try @inbox.get((stream, number)) }
@@ -96,6 +98,32 @@ fn Model.land(edit self, file: File) {
   )
 }
 
+// `words` are the same in the option and in the output, as in "before claims-2".
+data Order { words: Text, is_passed: Bool }
+
+// Gives the program all of these orders in one command, and returns whether they're in time.
+fn Model.stop(edit self, orders: [Order]) -> Bool {
+  result = run_command("stop s {orders.map(order => "--{order.words}").join(" ")}")
+  passed = orders.filter(order => order.is_passed)
+  if passed.is_empty() {
+    for order in orders {
+      if not @listed_stops.has("stop {order.words}") { @listed_stops.push("stop {order.words}") }
+    }
+
+    expect result.exit_code == 0 and stops_in(result.stdout) == @listed_stops
+  } else {
+    expect result.exit_code == 1 and result.stderr.contains("too late")
+    expect passed.any(order => result.stderr.contains(order.words))
+  }
+
+  expect stops_in(output_of("status s")) == @listed_stops
+  passed.is_empty()
+}
+
+fn stops_in(output: Str) -> List<Text> {
+  output.lines().filter(line => line.starts_with("stop ")).map(line => copy line)
+}
+
 // Takes a step in both the model and the program.
 fn Model.take_step(edit self, step: Step) {
   match step {
@@ -112,21 +140,31 @@ fn Model.take_step(edit self, step: Step) {
       @apply()
       expect run_command("apply s").stdout.lines()[0] == @positions_line()
     }
-    :stop_before(stream, number) => {
-      is_in_time = number > @positions[stream]
-      if is_in_time { @stops_before.push((stream, number)) }
-      expect run_command("stop s --before {names[stream]}-{number}").exit_code
-        == if is_in_time { 0 } else { 1 }
+    :stop_before(first, more) => {
+      changes = [first] + more.first_items(2)
+      orders = changes.map(((stream, number)) => {
+        Order { words: "before {names[stream]}-{number}", is_passed: number <= @positions[stream] }
+      })
+
+      if @stop(orders) {
+        for (stream, number) in changes { @stops_before.push((stream, number)) }
+      }
     }
-    :stop_at(hour) => {
-      is_in_time = @applied.all(file => file.hour < hour)
-      if is_in_time { @stops_at.push(hour) }
-      expect run_command("stop s --at 2027-03-01T{hour.zero_pad(2)}:00:00Z").exit_code
-        == if is_in_time { 0 } else { 1 }
+    :stop_at(first, more) => {
+      hours = [first] + more.first_items(2)
+      orders = hours.map(hour => Order {
+        words: "at 2027-03-01T{hour.zero_pad(2)}:00:00.000Z",
+        is_passed: @applied.any(file => file.hour >= hour),
+      })
+
+      if @stop(orders) {
+        for hour in hours { @stops_at.push(hour) }
+      }
     }
     :resume => {
       @stops_before.clear()
       @stops_at.clear()
+      @listed_stops.clear()
       _ = output_of("resume s")
     }
     :pass_an_hour => {
