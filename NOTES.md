@@ -1,7 +1,7 @@
 # Notes
 
 ## Open questions
-None.
+- **Should `--help` beside other options be refused?** For now it only prints the help and exits with 0, on any command. So `stop s --before claims-2 --help` saves no order, and rules 8 and 9 don't cover it.
 
 ## Rules that must always hold
 1. No change is applied ahead of one that it needs, or across a gap in its stream.
@@ -11,6 +11,8 @@ None.
 5. A stop order that was accepted survives any restart, and no file gets past it, however late it comes.
 6. A promotion survives any restart, and no change is applied after it.
 7. Promotion lists every change that it leaves unapplied.
+8. When `stop` exits with 0, nothing that any of its options forbids is applied until `resume`. One command's orders are saved all together or not at all, even if it's killed or races a commit.
+9. No command ignores an option that it was given.
 
 ## Other rules
 - A change's age runs from the time that the main copy wrote in its file, by the standby's clock. So a file that arrives over an hour late is due at once, and a standby whose clock is set forward applies changes early.
@@ -18,7 +20,8 @@ None.
 - Only the operator's `resume` lifts a stop order. A promotion can't be undone.
 - Promotion applies nothing, since the mistake may be among what's waiting. To catch up to a stop order without waiting out the hour, the operator runs `apply --delay 0s` first.
 - A standby starts empty, with every stream at 0. Records that exist already have to be shipped as changes.
-- A stop order that the standby has already passed is refused and isn't saved, so the standby keeps going.
+- If the standby has already passed any of a command's stop orders, none of them is saved, so the standby keeps going under its earlier orders. The message says "too late", and names the first one given that was passed.
+- Stop orders are saved and printed in the order given. One that's given twice, or is saved already, is listed once.
 - A stop order only counts once `stop` has exited with 0. On a full disk it can't be saved, and nor can a commit.
 - Stop orders add up, so a later one never loosens an earlier one. `--at` and `--before` can't be given together.
 - Each change has to be old enough itself. One that's dated far ahead holds its stream until then.

@@ -52,7 +52,9 @@ policies-2: made 2026-05-04T09:30:00.000Z, puts 0, deletes 1, held by a stop ord
 | `promote DIR` | Makes the copy the main one for good, and lists the unapplied changes and the gaps. Run again, it prints the same list. |
 | `prune DIR` | Removes the inbox's files that have been applied. No other command changes the inbox. |
 
-Any of them may run beside `run`. The exit code is 1 for a refusal or a failure, 2 for a wrong command line, and 3 if `apply` is held up by a damaged file.
+`stop` takes `--before` any number of times, or `--at` any number of times, and each is a stop order. They're saved all together or not at all: if the standby has passed one, the message names it and none is saved.
+
+Any command may run beside `run`. The exit code is 1 for a refusal or a failure, 2 for a wrong command line, and 3 if `apply` is held up by a damaged file.
 
 ## Files
 - **DIR/inbox/STREAM-NUMBER.json** is one change. Numbers start at 1, with no zeros in front. `time` is when the main copy made it, and `needs` has the positions that it needs, where a stream that's left out is 0. `put` and `delete` are optional. Copy a file in under a name that begins with a dot, and then rename it.
@@ -67,13 +69,13 @@ So the record files can lag during a commit, or after a crash. `run`, `apply`, `
 - It includes no change made after the cutoff, and none that a stop order forbids.
 - No further point would meet those rules, and the positions never go back.
 - It holds the writes of just the changes that it passes, in each stream's order.
-- A stop order is refused just when the standby has passed it or been promoted. Only `resume` lifts one.
+- One command's stop orders are refused just when the standby has passed one of them or been promoted, and then none is added. Otherwise all of them are, in one update of the state. Only `resume` lifts one.
 - Once promoted, the state stays promoted and its positions never move.
 - A commit's writes are saved in the state before they're made, and a sync comes before the state forgets them.
 - The list behind `status` and `promote` has an entry for each unapplied change that was found, and none for an applied one.
 - `prune` removes only files whose names are of changes up to the positions that it's given.
 
-**Only tested:** reading the inbox and the clock, the gaps, reasons and wording in the list, the record files' contents, and everything about restarts, locks and signals. That includes that records and positions agree after recovery, and that a stop order or a promotion survives. The tests run the whole program against a model, and on a simulated machine with kills, power losses, failing disks and racing commands. The scripts in test/ use real ones of what they can: kills, locks and inotify.
+**Only tested:** reading the command line, the inbox and the clock, the gaps, reasons and wording in the list, how stop orders are listed and which one a refusal names, the record files' contents, and everything about restarts, locks and signals. That includes that no option is ignored, that records and positions agree after recovery, that a kill never leaves just some of a command's stop orders, and that a stop order or a promotion survives. The tests run the whole program against a model, and on a simulated machine with kills, power losses, failing disks and racing commands. The scripts in test/ use real ones of what they can: kills, locks and inotify.
 
 **Checked at run time:** a change file that's cut short, misnamed or malformed counts as a gap, and a state file that's malformed or past its own stop order is refused. Neither has a checksum, so damage that leaves valid JSON isn't noticed.
 

@@ -33,9 +33,9 @@ data Apply {
 }
 
 data Stop {
-  before: ChangeId?,  // never apply this change, such as policies-42
-  at: Moment?,        // never apply a change made at or after this time
-} where before is none or at is none, "give --before or --at, but not both"
+  before: List<ChangeId>,  // never apply this change, such as policies-42
+  at: List<Moment>,        // never apply a change made at or after this time
+} where before.is_empty() or at.is_empty(), "give --before or --at, but not both"
 
 type Delay = Duration
   where it >= 0s and it == Duration.from_ms(it.ms()),
@@ -56,14 +56,17 @@ fn apply(standby: Store, options: Apply) -> u8 {
   if outcome.holds.any(hold => hold.obstacle is :damaged(_)) { 3 } else { 0 }
 }
 
-fn Stop.order(self) -> StopOrder? {
-  if @before is some(first) { :before(first) } else { :at(try @at) }
+fn Stop.orders(self) -> List<StopOrder> {
+  claim every first in @before { result.has(:before(first)) }
+  claim every limit in @at { result.has(:at(limit)) }
+
+  @before.map(first => StopOrder.before(first)) + @at.map(limit => StopOrder.at(limit))
 }
 
 fn print_state(current: State) {
   Console.print(wording.role(current))
   Console.print("applied {current.applied}")
-  for order in current.stops { Console.print(wording.stop_order(order)) }
+  for order in current.stops { Console.print("{order}") }
 }
 
 // This takes no lock and writes nothing, so it works beside a busy applier and on a full disk.
@@ -110,7 +113,7 @@ fn perform(command: Command) -> u8 {
     :run(dir) => until_signal(() => daemon.run(Store(dir.path())))
     :status(dir) => status(Store(dir.path()))
     :export(dir) => io.with_stdout(add => Store(dir.path()).export(add))
-    :stop(dir, options) => print_state(Store(dir.path()).stop(options.order()))
+    :stop(dir, options) => print_state(Store(dir.path()).stop(options.orders()))
     :resume(dir) => Store(dir.path()).resume()
     :promote(dir) => promote(Store(dir.path()))
     :prune(dir) => prune(Store(dir.path()))

@@ -11,6 +11,15 @@ pub type StopOrder = before(ChangeId) | at(Moment)
 
 pub StopOrder is Json
 
+pub StopOrder is Shown {
+  fn text(self) -> LogLine {
+    match self {
+      :before(first) => "stop before {first}"
+      :at(limit) => "stop at {limit}"
+    }
+  }
+}
+
 // `unapplied` is the list as it was printed. It's kept so that it can't be lost with the output.
 pub data Promotion { at: Moment, unapplied: List<Text> }
 
@@ -191,33 +200,45 @@ fn State.newest_at(self, target: Point, arrived: Arrived) -> Moment? {
 // Notes that the record files have the last commit's writes.
 pub fn State.finish(edit self) { @unfinished.clear() }
 
-pub table Refusal | message: LogLine {
-  too_late        | "that order is too late, and wasn't saved. With no option, stop holds the standby here"
-  promoted        | "this copy has been promoted, and is no longer a standby"
-}
+pub type Refusal = too_late(StopOrder) | promoted
 
 pub Refusal is Shown {
-  fn text(self) -> LogLine { @message }
+  fn text(self) -> LogLine {
+    match self {
+      :too_late(order) => "the order to {order} is too late, so no order was saved. With no option, stop holds the standby here"
+      :promoted => "this copy has been promoted, and is no longer a standby"
+    }
+  }
 }
 
 pub fn State.check_is_standby(self) {
   if @promotion is not none { fail Refusal.promoted }
 }
 
-// Refuses an order that the standby has already passed, so that nobody takes the mistake for
-// stopped.
-pub fn State.stop(edit self, order: StopOrder) {
+// Refuses all of the orders if the standby has already passed one, so that nobody takes the mistake
+// for stopped.
+pub fn State.stop(edit self, orders: [StopOrder]) {
   claim succeeds
-    == (@promotion is none and match order {
-      :before(first) => @applied.at(first.stream) < first.number
-      :at(limit) => if @newest is some(made) { made < limit } else { true }
+    == (@promotion is none and every order in orders {
+      match order {
+        :before(first) => @applied.at(first.stream) < first.number
+        :at(limit) => if @newest is some(made) { made < limit } else { true }
+      }
     })
 
-  claim if succeeds { @stops.has(order) }
+  claim if succeeds {
+    every order in orders { @stops.has(order) }
+  }
+
+  claim every order in @stops { (old @stops).has(order) or orders.has(order) }
+  claim if fails { identical(self, old self) }
 
   @check_is_standby()
-  if is_past(order, @applied, @newest) { fail Refusal.too_late }
-  @stops.push_unique(order)
+  for order in orders {
+    if is_past(order, @applied, @newest) { fail Refusal.too_late(order) }
+  }
+
+  for order in orders { @stops.push_unique(order) }
 }
 
 // Holds every stream where it is.

@@ -62,8 +62,19 @@ test "an order that comes too late is refused" {
 }
 
 test "an order that makes no sense is refused" {
-  options = each("--before claims", "--at noon", "--before claims-1 --at 2027-03-01T07:00:00Z")
-  with_standby(() => { expect run_command("stop s {options}").exit_code == 2 })
+  options = each(
+    "--before claims",
+    "--at noon",
+    "--before claims-1 --at 2027-03-01T07:00:00Z",
+    "--before claims --before claims-1",
+    "--before claims-1 claims-2",
+    "--before claims-1 --at 2027-03-01T07:00:00Z --before claims-2",
+  )
+
+  with_standby(() => {
+    expect run_command("stop s {options}").exit_code == 2
+    expect not output_of("status s").contains("stop")
+  })
 }
 
 test "a time at the edge of the calendar doesn't spoil the state" {
@@ -79,7 +90,8 @@ test "a time at the edge of the calendar doesn't spoil the state" {
 }
 
 test "whatever fails, an order that was accepted lasts" {
-  command = each("stop s --before claims-1", "stop s")
+  command =
+    each("stop s --before claims-1", "stop s", "stop s --before claims-1 --before payments-1")
   with_commit_waiting(() => check_all_or_nothing(command, reads: ["status s"]))
 }
 
@@ -99,6 +111,36 @@ test "an order that races a commit is either obeyed or refused" {
     } else {
       expect apply() == "policies-2 claims-1 payments-0"
     }
+  })
+}
+
+test "one command's orders are saved together or not at all, when they race a commit" {
+  stop = "stop s --before payments-1 --before policies-2 --before payments-9"
+  (first, second) = each((stop, "apply s"), ("apply s", stop))
+  operation = each(1..=120)
+  with_commit_waiting(() => {
+    (paused, other) =
+      sim.pause_at_file_operation(operation, 1s, () => run_command(first), _ => run_command(second))
+    if operation == 120 { expect other is none }  // So no operation was left out.
+    result = if first == stop { paused } else { other else run_command(stop) }
+
+    ship("payments-1")
+    if result.exit_code == 0 {
+      expect apply() == "policies-1 claims-0 payments-0"
+      expect output_of("status s")
+        .contains("stop before payments-1\nstop before policies-2\nstop before payments-9\n")
+    } else {
+      expect result.exit_code == 1 and result.stderr.contains("policies-2 is too late")
+      expect not output_of("status s").contains("stop")
+      expect apply() == "policies-2 claims-1 payments-1"
+    }
+  })
+}
+
+test "one time is one order, however it's written" {
+  with_standby(() => {
+    expect output_of("stop s --at 2027-03-01T07:30:00Z --at=2027-03-01T08:30:00+01:00")
+      .ends_with("payments-0\nstop at 2027-03-01T07:30:00.000Z\n")
   })
 }
 

@@ -122,13 +122,21 @@ pub fn Store.commit(self, arrived: Arrived, cutoff: Moment) {
   })
 }
 
-// Saves a stop order, or with none holds every stream where it is. This doesn't take the lock on
-// records/, so neither a long commit nor a slow reader can make an order late.
-pub fn Store.stop(self, order: StopOrder?) -> State {
-  @update((edit current) => if order is some(given) {
-    current.stop(given)
-  } else {
+// Saves all of these orders or none of them. With no orders, it holds every stream where it is.
+// This doesn't take the lock on records/, so neither a long commit nor a slow reader can make one
+// late.
+pub fn Store.stop(self, orders: [StopOrder]) -> State {
+  claim if succeeds {
+    every order in orders { result.stops.has(order) }
+  }
+
+  // There's just one save, so neither a kill nor a commit can come between two of the orders.
+  claim Store.update.calls.size <= 1
+
+  @update((edit current) => if orders.is_empty() {
     current.stop_here()
+  } else {
+    current.stop(orders)
   })
 }
 

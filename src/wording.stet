@@ -1,7 +1,7 @@
 // The lines that tell an operator why changes are waiting.
 import printf
 import ./backlog { Entry, Reason, Survey }
-import ./state { Obstacle, State, StopOrder }
+import ./state { Obstacle, State }
 import ./window { Hold }
 
 pub fn role(current: State) -> Text {
@@ -14,13 +14,6 @@ pub fn role(current: State) -> Text {
 
 pub fn hold(held: Hold, delay: Duration) -> Text {
   "{held.stream}: waiting for {held.by}, which is {obstacle(held.obstacle, delay)}"
-}
-
-pub fn stop_order(order: StopOrder) -> Text {
-  match order {
-    :before(first) => "stop before {first}"
-    :at(limit) => "stop at {limit}"
-  }
 }
 
 // Returns a line for each unapplied change, each gap and each stray file.
