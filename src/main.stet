@@ -123,6 +123,6 @@ fn perform(command: Command) -> u8 {
 }
 
 fn main() -> u8 {
-  command = cli.read<Command>("standby") catch e { return cli.report(e) }
+  command = cli.read<Command>("standby", reject_repeats: true) catch e { return cli.report(e) }
   perform(command) catch e { io.report(1, "standby: {e}") }
 }
