@@ -6,18 +6,21 @@ import ./store { Store }
 import ./streams { Point }
 import ./window { Hold }
 
-pub data Outcome { applied: Point, holds: List<Hold> }
+// `delay` is the one that the holds were judged by.
+pub data Outcome { applied: Point, holds: List<Hold>, delay: Duration }
 
-// Finishes any interrupted commit, and then commits until every stream is held.
-pub fn catch_up(standby: Store, delay: Duration) -> Outcome {
-  cutoff = Clock.now() - delay
-  files = Inbox.open(standby.inbox_folder())
+// Finishes any interrupted commit, and then commits until every stream is held. `other_delay` takes
+// the place of the standby's own.
+pub fn catch_up(standby: Store, other_delay: Duration?) -> Outcome {
+  now = Clock.now()
   while not tasks.is_canceled() {
     current = standby.load_recovered()
     current.check_is_standby()
-    match window.look(files, current, cutoff) {
+    delay = other_delay else current.delay
+    cutoff = now - delay
+    match window.look(Inbox.open(standby.inbox_folder()), current, cutoff) {
       :ready(arrived) => standby.commit(arrived, cutoff)
-      :held(holds) => return Outcome { applied: current.applied, holds }
+      :held(holds) => return Outcome { applied: current.applied, holds, delay }
     }
   }
 

@@ -20,14 +20,14 @@ const retry_time = 5s
 // Runs until the copy is promoted or the task is canceled. It outlasts trouble with the disk, since
 // that may pass, but fails if the state is damaged or gone.
 pub fn run(standby: Store) {
-  delay = standby.load().delay
+  _ = standby.load()  // A folder that isn't a standby is refused before it's watched.
 
   // The watch begins before the first look, so nothing arrives unseen between the two. It covers
   // the state file as well as the inbox, which is how a resume or a promotion is noticed.
   var watch = file_watch.watch_tree(standby.top, ["/records"])
   var logged = List<Text>()
   while not tasks.is_canceled() {
-    outcome = applier.catch_up(standby, delay) catch e {
+    outcome = applier.catch_up(standby, none) catch e {
       match e {
         Refusal(refusal) => return Log.line("{refusal}")
         io.Error(trouble) => {
@@ -43,9 +43,9 @@ pub fn run(standby: Store) {
     damage = outcome.holds.filter(hold => hold.obstacle is :damaged(_))
     log_news(
       edit logged,
-      ["applied {outcome.applied}"] + damage.map(hold => wording.hold(hold, delay)),
+      ["applied {outcome.applied}"] + damage.map(hold => wording.hold(hold, outcome.delay)),
     )
-    wait_for_news(edit watch, time_to_next_due(outcome, delay))
+    wait_for_news(edit watch, time_to_next_due(outcome))
   }
 }
 
@@ -58,11 +58,11 @@ fn log_news(edit logged: List<Text>, take report: List<Text>) {
   logged = report
 }
 
-fn time_to_next_due(outcome: Outcome, delay: Duration) -> Duration {
+fn time_to_next_due(outcome: Outcome) -> Duration {
   now = Clock.now()
   var soonest = longest_wait
   for hold in outcome.holds {
-    if hold.obstacle is :too_young(made) { soonest = min(soonest, made + delay - now) }
+    if hold.obstacle is :too_young(made) { soonest = min(soonest, made + outcome.delay - now) }
   }
 
   soonest

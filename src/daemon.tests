@@ -1,7 +1,9 @@
+import io
 import sim
 import time
 import server/scenarios {
-  becomes_true, consistently, move_clock, set_disk_fault, start_command, wait, write_file,
+  becomes_true, consistently, move_clock, read_file, remove_file, set_disk_fault, start_command,
+  wait, write_file,
 }
 import ./scene { output_of, record, ship, with_commit_waiting, with_standby }
 
@@ -51,6 +53,31 @@ test "it notices that the clock has been set" {
     wait(1s)
     move_clock(1h)
     expect becomes_true(11s, () => record("claims/C-1") == "1\n")
+  })
+}
+
+test "it keeps the delay that the standby has now, and not the one that it had at the start" {
+  with_standby(() => {
+    _ = start_command("run s")
+    wait(1s)
+    _ = output_of("init longer --delay 3h")
+    write_file("s/state.json", read_file("longer/state.json") else panic("init saves a state"))
+    ship("claims-1", at: "06:02", put: `"C-1":1`)
+    wait(time_until("09:02") - 1s)
+    expect record("claims/C-1") is none
+    expect becomes_true(2s, () => record("claims/C-1") == "1\n")
+  })
+}
+
+test "it outlasts a missing inbox, but not once the state has gone too" {
+  with_standby(() => {
+    process = start_command("run s")
+    wait(1s)
+    scenarios.main_host().run_function(() => io.remove_tree("s/inbox"))
+    wait(30s)
+    expect process.stderr().count("will try again") == 1
+    remove_file("s/state.json")
+    expect process.wait_for_exit(6s) == 1
   })
 }
 

@@ -48,11 +48,9 @@ Stop is cli.Cli { before as "--before CHANGE", at as "--at TIME" }
 
 // Returns 3 if a damaged file is in the way, since waiting won't mend that.
 fn apply(standby: Store, options: Apply) -> u8 {
-  own_delay = standby.load().delay
-  delay = options.delay else own_delay
-  outcome = applier.catch_up(standby, delay)
+  outcome = applier.catch_up(standby, options.delay)
   Console.print("applied {outcome.applied}")
-  for hold in outcome.holds { Console.print(wording.hold(hold, delay)) }
+  for hold in outcome.holds { Console.print(wording.hold(hold, outcome.delay)) }
   if outcome.holds.any(hold => hold.obstacle is :damaged(_)) { 3 } else { 0 }
 }
 
