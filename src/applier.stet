@@ -12,6 +12,14 @@ pub data Outcome { applied: Point, holds: List<Hold>, delay: Duration }
 // Finishes any interrupted commit, and then commits until every stream is held. `other_delay` takes
 // the place of the standby's own.
 pub fn catch_up(standby: Store, other_delay: Duration?) -> Outcome {
+  // The inbox is searched by the same cutoff that commits are held to.
+  claim before window.look(_, current, cutoff, _) {
+    last Store.load_recovered returned loaded
+      and current == loaded
+      and last Clock.now returned now
+      and cutoff == now - (other_delay else loaded.delay)
+  }
+
   now = Clock.now()
   while not tasks.is_canceled() {
     current = standby.load_recovered()

@@ -46,6 +46,20 @@ Init is cli.Cli
 Apply is cli.Cli
 Stop is cli.Cli { before as "--before CHANGE", at as "--at TIME" }
 
+// Whichever command commits, its cutoff is the clock less the delay. That's the standby's own,
+// unless the command line is `apply --delay`.
+claim before State.advance(_, _, cutoff) {
+  any cli.read<Command>(_, _, _, _, _) returned command {
+    any Clock.now() returned now {
+      if command is :apply(_, options) and options.delay is some(delay) {
+        cutoff == now - delay
+      } else {
+        last Store.load_recovered returned current and cutoff == now - current.delay
+      }
+    }
+  }
+}
+
 // Returns 3 if a damaged file is in the way, since waiting won't mend that.
 fn apply(standby: Store, options: Apply) -> u8 {
   outcome = applier.catch_up(standby, options.delay)

@@ -33,6 +33,8 @@ pub type State {
   // The writes of the last commit, until the record files are known to have them.
   pub readonly unfinished: List<Write>,
 }
+  // The delay is the one that the standby was made with.
+  claim every method { @delay == old @delay }
   // The standby is never past a stop order.
   claim every order in @stops { not is_past(order, @applied, @newest) }
   // Only `resume` lifts one.
@@ -54,6 +56,8 @@ pub State is Json { is_saved = true }
 pub type Arrived = Map<ChangeId, Change>
 
 pub fn State.new(delay: Duration) -> State {
+  claim result.delay == delay and result.applied == Point {}
+
   State { delay, applied: Point {}, newest: none, stops: [], promotion: none, unfinished: [] }
 }
 
