@@ -15,7 +15,7 @@ pub fn catch_up(standby: Store, other_delay: Duration?) -> Outcome {
   // The inbox is searched by the same cutoff that commits are held to.
   claim before window.look(_, current, cutoff, _) {
     last Store.load_recovered returned loaded
-      and current == loaded
+      and identical(current, loaded)
       and last Clock.now returned now
       and cutoff == now - (other_delay else loaded.delay)
   }

@@ -43,6 +43,11 @@ pub fn id_of_file(name: Str) -> ChangeId? { ChangeId.parse(try name.strip_suffix
 // Reads the file that's named for `id`. Unknown fields are refused, since a misspelled stream in
 // `needs` would otherwise let the change go ahead of one that it needs.
 pub fn parse(id: ChangeId, contents: [u8]) -> Change {
+  // So a record's writes all come from one stream, which puts them in order.
+  claim if succeeds {
+    every write in result.writes { write.stream == id.stream }
+  }
+
   file = json.decode_strict<ChangeFile>(contents) catch e { fail Damaged { why: "{e}" } }
   found = ChangeId { stream: file.stream, number: file.number }
   if found != id { fail Damaged { why: "it holds {found}" } }

@@ -182,6 +182,11 @@ fn Store.lock_and_recover(self) -> io.Lock {
     last Store.update returned saved and writes == saved.unfinished
   }
 
+  // It only succeeds if there was nothing to finish, or that has been finished.
+  claim if succeeds {
+    Store.finish returned _ or (last Store.load returned found and found.unfinished.is_empty())
+  }
+
   if not io.exists(@state_file()) { fail @not_made() }
   lock = io.lock("{@records_folder()}/")
   if not @load().unfinished.is_empty() {
@@ -195,11 +200,52 @@ fn Store.lock_and_recover(self) -> io.Lock {
 
 // Only the last write to each record is made, so repeating this never takes a record back.
 fn Store.finish(self, writes: [Write]) {
-  // The state only forgets the writes once they've been synced.
+  // A record file is only ever given its last write.
+  claim before io.save(file, contents, _) {
+    any at, write in writes {
+      is_last(writes, at)
+        and file == @record_file(write.stream, write.key)
+        and write.value is some(value)
+        and contents == "{value}\n".bytes
+    }
+  }
+
+  claim before io.remove(file, _) {
+    any at, write in writes {
+      is_last(writes, at) and file == @record_file(write.stream, write.key) and write.value is none
+    }
+  }
+
+  // Every record has had its last write by the time of the sync, which leaves none of them out.
+  claim before io.sync_all(synced) {
+    every at, write in writes {
+      if is_last(writes, at) { @is_made(write, synced) }
+    }
+  }
+
+  claim before io.sync_all(synced) {
+    every stream: Stream { synced.has(@folder_of(stream)) }
+  }
+
+  // The state only forgets the writes once they've been synced, and none is made after that.
   claim before Store.update(_, _) { io.sync_all returned _ }
+  claim before io.save(_, _, _) { io.sync_all never called }
+  claim before io.remove(_, _) { io.sync_all never called }
+  claim if succeeds { Store.update returned _ }
 
   var done = Set<(Stream, Key)>(), to_sync = List<Path>()
-  for write in reverse writes {
+  for at, write in reverse writes {
+    invariant every stream: Stream, key: Key {
+      if done.has((stream, key)) {
+        any later in at..writes.size { writes[later].stream == stream and writes[later].key == key }
+      }
+    }
+
+    invariant every later in at..writes.size { done.has((writes[later].stream, writes[later].key)) }
+    invariant every later in at..writes.size {
+      if is_last(writes, later) { @is_made(writes[later], to_sync) }
+    }
+
     if not done.add((write.stream, write.key)) { continue }
     file = @record_file(write.stream, write.key)
     if write.value is some(value) {
@@ -213,4 +259,23 @@ fn Store.finish(self, writes: [Write]) {
   for stream in Stream.all { to_sync.push(@folder_of(stream)) }
   io.sync_all(to_sync)
   _ = @update((edit current) => current.finish())
+}
+
+// No later write is to the same record.
+spec fn is_last(writes: [Write], at: Int) -> Bool {
+  0 <= at < writes.size and every later in at + 1..writes.size {
+    writes[later].stream != writes[at].stream or writes[later].key != writes[at].key
+  }
+}
+
+// The record's file has been removed, or else it has been saved and is among those to be synced.
+spec fn Store.is_made(self, write: Write, to_sync: [Path]) -> Bool {
+  file = @record_file(write.stream, write.key)
+  if write.value is some(value) {
+    to_sync.has(file) and any io.save(saved, contents, _) returned _ {
+      saved == file and contents == "{value}\n".bytes
+    }
+  } else {
+    any io.remove(removed, _) returned _ { removed == file }
+  }
 }

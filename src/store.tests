@@ -1,7 +1,7 @@
 import server/scenarios {
   check_all_or_nothing, check_concurrent, power_loss, run_command, write_file,
 }
-import ./scene { apply, output_of, record, refusal, ship, with_commit_waiting }
+import ./scene { apply, output_of, record, refusal, ship, with_commit_waiting, with_standby }
 
 with scenarios
 
@@ -46,6 +46,49 @@ test "recovery needs nothing from the inbox, and what it shows outlasts a power 
     expect recovered == before or recovered == after
     power_loss()
     expect output_of("export s") == recovered
+  })
+}
+
+// One commit writes most of its records twice.
+fn with_rewrites_waiting(scene: fn()) {
+  with_standby(() => {
+    ship("claims-1", put: `"back":1,"gone":1,"kept":1`)
+    _ = apply()
+    ship("claims-2", put: `"brief":2,"gone":2,"twice":2`, delete: `"back"`)
+    ship("claims-3", put: `"back":3,"twice":3`, delete: `"brief","gone"`)
+    ship("payments-1", put: `"gone":1`)
+    scene()
+  })
+}
+
+fn expect_last_writes() {
+  expect ["back", "brief", "gone", "kept", "twice"].map(key => record("claims/{key}"))
+    == ["3\n", none, none, "1\n", "3\n"]
+  expect record("payments/gone") == "1\n"
+}
+
+test "a commit leaves each record with its last write, even after a power loss" {
+  // Beyond 32 files, io.sync_all works another way.
+  more_keys = List.filled_by(each(0, 40), key => key)
+  with_rewrites_waiting(() => {
+    ship("policies-1", put: more_keys.map(key => "\"{key}\":1").join(","))
+    _ = apply()
+    power_loss()
+    expect_last_writes()
+    expect more_keys.all(key => record("policies/{key}") == "1\n")
+  })
+}
+
+test "whatever interrupts a commit and then its recovery, each record gets its last write" {
+  with_rewrites_waiting(() => {
+    simulate(() => {
+      _ = run_command("apply s")
+      _ = run_command("export s")
+    })
+
+    expect apply() == "policies-0 claims-3 payments-1"
+    power_loss()
+    expect_last_writes()
   })
 }
 
