@@ -20,6 +20,15 @@ pub fn catch_up(standby: Store, other_delay: Duration?) -> Outcome {
       and cutoff == now - (other_delay else loaded.delay)
   }
 
+  // It commits just what the search found, and only ends once a search finds every stream held.
+  claim before Store.commit(_, arrived, _) {
+    last window.look returned :ready(found) and identical(arrived, found)
+  }
+
+  claim if succeeds {
+    last window.look(_, current, _, _) returned :held(_) and result.applied == current.applied
+  }
+
   now = Clock.now()
   while not tasks.is_canceled() {
     current = standby.load_recovered()

@@ -14,6 +14,20 @@ pub fn Inbox.open_to_prune(path: Path) -> Inbox { Inbox { folder: io.Folder.open
 
 // Fails if the trouble is with the disk or the process, and not with this file.
 pub fn Inbox.read(self, id: ChangeId) -> Reading {
+  // It asks for the change's own file, and a file that can be read and parsed is never passed over.
+  claim before io.Folder.read(_, name, _) { name == changes.file_name(id) }
+  claim if succeeds {
+    match result {
+      :whole(change, _) => any changes.parse(_, _) returned parsed { parsed == change }
+      :missing => any io.Folder.read(_, _, _) failed trouble { trouble.reason is :missing }
+      :damaged(_) => io.Folder.read failed _ or changes.parse failed _
+    }
+  }
+
+  claim before changes.parse(named, contents) {
+    named == id and any io.Folder.read(_, _, _) returned bytes { contents == bytes }
+  }
+
   contents = @folder.read(changes.file_name(id)) catch e {
     return match e.reason {
       :missing => :missing

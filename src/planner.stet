@@ -19,6 +19,15 @@ pub spec fn needs_are_met(from: Point, to: Point, limit: Point, usable: Usable) 
   }
 }
 
+// The point includes all that its usable changes need. It may have others, which aren't usable.
+pub spec fn meets_known_needs(from: Point, to: Point, usable: Usable) -> Bool {
+  every id: ChangeId {
+    if to.includes(id) and not from.includes(id) and usable.get(id) is some(needs) {
+      to.covers(needs)
+    }
+  }
+}
+
 pub type Step = reached(Point) | blocked(by: ChangeId)
 
 // Finds the nearest consistent point that includes a stream's next change. That takes in what the
@@ -37,12 +46,19 @@ pub fn step(from: Point, stream: Stream, usable: Usable) -> Step {
     }
   }
 
+  // There's no way around the change that it names, whichever others turn out to be usable.
+  claim if result is :blocked(id) {
+    every to: Point {
+      if meets_known_needs(from, to, usable) and to.at(stream) > from.at(stream) { to.includes(id) }
+    }
+  }
+
   var seen = from, wanted = from.moved_to(from.next_in(stream))
   loop {
     invariant wanted.covers(seen) and seen.covers(from) and wanted.at(stream) > from.at(stream)
     invariant needs_are_met(from, seen, wanted, usable)
     invariant every to: Point {
-      if is_consistent(from, to, usable) and to.at(stream) > from.at(stream) {
+      if meets_known_needs(from, to, usable) and to.at(stream) > from.at(stream) {
         to.joined(from).covers(wanted)
       }
     }

@@ -87,7 +87,7 @@ pub fn State.obstacle(self, id: ChangeId, made: Moment, cutoff: Moment) -> Obsta
   if made > cutoff { :too_young(made) } else { none }
 }
 
-spec fn State.allows(self, id: ChangeId, made: Moment, cutoff: Moment) -> Bool {
+pub spec fn State.allows(self, id: ChangeId, made: Moment, cutoff: Moment) -> Bool {
   @promotion is none and made <= cutoff and every order in @stops { not order.forbids(id, made) }
 }
 
@@ -112,7 +112,7 @@ pub fn State.usable(self, arrived: Arrived, cutoff: Moment) -> planner.Usable {
 
 // Every change between the standby's positions and `to` has arrived and is allowed, and `to`
 // includes all that it needs.
-spec fn State.may_reach(self, to: Point, arrived: Arrived, cutoff: Moment) -> Bool {
+pub spec fn State.may_reach(self, to: Point, arrived: Arrived, cutoff: Moment) -> Bool {
   every id: ChangeId {
     if to.includes(id) and not @applied.includes(id) {
       arrived.get(id) is some(change)

@@ -1,9 +1,10 @@
 // Reads just enough of the inbox for the next commit. It asks for files by number and never lists
 // the folder, so neither a long backlog nor a pile of applied files slows it down.
-import ./inbox { Inbox }
+import ./changes { Change }
+import ./inbox { Inbox, Reading }
 import ./planner
 import ./state { Arrived, Obstacle, State }
-import ./streams { ChangeId, Stream }
+import ./streams { ChangeId, Point, Stream }
 
 // How much of a stream to read at first. Each file counts as at least a block, so that's 4 MiB or
 // 1,024 files. It keeps commits small, and is exceeded only when changes have to go together.
@@ -24,11 +25,41 @@ pub fn look(
   cutoff: Moment,
   first_bytes: Int = usual_bytes,
 ) -> Outlook {
+  // It's only held if every further point is ruled out by a file that it asked for. So no file that
+  // it left unread could have made a difference.
+  claim if succeeds and result is :held(_) {
+    every to: Point {
+      current.applied.covers(to) or is_ruled_out(to, current, cutoff)
+    }
+  }
+
+  // It's only ready with changes that were read, and that take the standby further.
+  claim if succeeds and result is :ready(arrived) {
+    every id, change in arrived { was_read(id, change) }
+  }
+
+  claim if succeeds and result is :ready(arrived) {
+    any to: Point {
+      not current.applied.covers(to) and current.may_reach(to, arrived, cutoff)
+    }
+  }
+
   var window = Window {}, bytes = first_bytes
   loop {
+    invariant every id, change in window.arrived { was_read(id, change) }
+    invariant every id, _ in window.obstacles { was_unusable(id, current, cutoff) }
+
     usable = current.usable(window.arrived, cutoff)
     var holds = List<Hold>(), unread = List<ChangeId>()
-    for stream in Stream.all {
+    for at, stream in Stream.all {
+      invariant if unread.is_empty() {
+        every to: Point {
+          if any done in Stream.all[..at] { to.at(done) > current.applied.at(done) } {
+            is_ruled_out(to, current, cutoff)
+          }
+        }
+      }
+
       :blocked(by) =
         planner.step(current.applied, stream, usable) else return :ready(window.arrived)
       if window.obstacles.get(by) is some(obstacle) {
@@ -39,8 +70,38 @@ pub fn look(
     }
 
     if unread.is_empty() { return :held(holds) }
-    for first in unread { window.read_from(first, bytes, files, current, cutoff) }
+    for first in unread {
+      invariant every id, change in window.arrived { was_read(id, change) }
+      invariant every id, _ in window.obstacles { was_unusable(id, current, cutoff) }
+
+      window.read_from(first, bytes, files, current, cutoff)
+    }
+
     bytes *= 2
+  }
+}
+
+spec fn was_read(id: ChangeId, change: Change) -> Bool {
+  any Inbox.read(_, asked) returned reading {
+    asked == id and reading is :whole(found, _) and found == change
+  }
+}
+
+// The file was missing or damaged, or its change isn't allowed.
+spec fn was_unusable(id: ChangeId, current: State, cutoff: Moment) -> Bool {
+  any Inbox.read(_, asked) returned reading {
+    asked == id and not (reading is :whole(change, _) and current.allows(id, change.made, cutoff))
+  }
+}
+
+// A file on the way to the point was missing or damaged, or its change isn't allowed or needs more.
+spec fn is_ruled_out(to: Point, current: State, cutoff: Moment) -> Bool {
+  any Inbox.read(_, id) returned reading {
+    to.includes(id)
+      and not current.applied.includes(id)
+      and not (reading is :whole(change, _)
+        and current.allows(id, change.made, cutoff)
+        and to.covers(change.needs))
   }
 }
 
@@ -53,8 +114,19 @@ fn Window.read_from(
   current: State,
   cutoff: Moment,
 ) {
+  claim every id, change in @arrived { (old @arrived).get(id) == change or was_read(id, change) }
+  claim every id, _ in @obstacles {
+    (old @obstacles).has(id) or was_unusable(id, current, cutoff)
+  }
+
   var id = first, left = bytes
   while left > 0 {
+    invariant every known, change in @arrived {
+      (old @arrived).get(known) == change or was_read(known, change)
+    }
+
+    invariant identical(@obstacles, old @obstacles)
+
     obstacle: Obstacle? = match files.read(id) {
       :missing => :missing
       :damaged(why) => :damaged(why)
