@@ -2,6 +2,7 @@
 //
 // Keeps a copy of an insurer's records a set time behind the main one. README.md has the commands.
 import cli
+import file_changes
 import io
 import sockets
 import ./applier
@@ -59,6 +60,49 @@ claim before State.advance(_, _, cutoff) {
     }
   }
 }
+
+// Whichever command saves the state, it carries on from the one that was on disk.
+claim before store.encode(saved) {
+  State.new called or (last Store.decode returned was and saved.follows(was))
+}
+
+claim before store.encode(saved) {
+  State.new called
+    or State.resume called
+    or (last Store.decode returned was and every order in was.stops { saved.stops.has(order) })
+}
+
+// Only `init` makes a new state, and only `resume` lifts a stop order.
+claim before State.new(delay) {
+  any cli.read<Command>(_, _, _, _, _) returned command {
+    command is :init(_, options) and delay == options.delay
+  }
+}
+
+claim before State.resume(_) {
+  any cli.read<Command>(_, _, _, _, _) returned command { command is :resume(_) }
+}
+
+// A file is only pruned once a power loss can't take the positions back before it.
+claim before Inbox.prune(_, applied) {
+  last Store.load_durable returned saved and applied == saved.applied
+}
+
+// There's no way around those rules, or around the ones on a commit.
+claim never uses files except [
+  files.read,
+  io.lock,
+  file_changes.remove_temps,
+  Store.create,
+  Store.update,
+  Store.finish,
+  Inbox.open_to_prune,
+  Inbox.prune,
+]
+
+claim never uses State.advance except [Store.commit]
+claim never uses State.finish except [Store.finish]
+claim never uses Store.finish except [Store.commit, Store.lock_and_recover]
 
 // Returns 3 if a damaged file is in the way, since waiting won't mend that.
 fn apply(standby: Store, options: Apply) -> u8 {
@@ -119,6 +163,13 @@ fn until_signal<R, E>(work: fn() -> R fails E) -> R {
 }
 
 fn perform(command: Command) -> u8 {
+  // A stop only succeeds once an update has saved an order for each of its options.
+  claim if succeeds and command is :stop(_, options) {
+    last Store.stop returned saved
+      and (every first in options.before { saved.stops.has(:before(first)) })
+      and (every limit in options.at { saved.stops.has(:at(limit)) })
+  }
+
   match command {
     :init(dir, options) => Store(dir.path()).create(options.delay)
     :apply(dir, options) => return until_signal(() => apply(Store(dir.path()), options))

@@ -61,6 +61,13 @@ pub fn State.new(delay: Duration) -> State {
   State { delay, applied: Point {}, newest: none, stops: [], promotion: none, unfinished: [] }
 }
 
+// The delay is the same, no position has gone back, and a promotion has frozen them for good.
+pub spec fn State.follows(self, was: State) -> Bool {
+  @delay == was.delay
+    and @applied.covers(was.applied)
+    and (was.promotion is none or (@promotion == was.promotion and @applied == was.applied))
+}
+
 fn is_past(order: StopOrder, applied: Point, newest: Moment?) -> Bool {
   match order {
     :before(first) => applied.includes(first)

@@ -65,8 +65,17 @@ pub fn Store.load(self) -> State {
 
 // Every change to the state goes through here. It's durable when this returns.
 fn Store.update<E>(self, change: readonly fn(edit State) fails E) -> State {
+  claim if succeeds {
+    io.update returned _ and last encode(saved) returned _ and saved == result
+  }
+
+  claim before io.update(file, _, _, _) { file == @state_file() }
+  claim never uses files except [io.update]
+
   var updated: State? = none
   io.update(@state_file(), saved => {
+    claim if succeeds { last encode returned text and result == text.bytes }
+
     var current = @decode(saved else fail @not_made())
     change(edit current)
     updated = current
@@ -90,6 +99,11 @@ fn Store.damaged(self, why: LogLine) -> error.Error {
 }
 
 fn encode(current: State) -> Text { "{json.encode(current)}\n" }
+
+// A restart finds the state as it was saved, with its stop orders, its promotion and its writes.
+pub proof fn state_reads_back(current: State) {
+  claim json.decode_saved<State>(encode(current)) == current
+}
 
 // Returns a state that a power loss can't undo. One that `load` returns may come from a run that
 // ended before it was synced.
@@ -200,6 +214,8 @@ fn Store.lock_and_recover(self) -> io.Lock {
 
 // Only the last write to each record is made, so repeating this never takes a record back.
 fn Store.finish(self, writes: [Write]) {
+  claim never uses files except [io.save, io.remove, io.sync_all, Store.update]
+
   // A record file is only ever given its last write.
   claim before io.save(file, contents, _) {
     any at, write in writes {
