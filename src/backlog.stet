@@ -28,6 +28,26 @@ pub type Verdict = waiting(Summary, Reason) | damaged(why: Text) | gap(last: Num
 
 pub data Entry { id: ChangeId, verdict: Verdict }
 
+spec fn has_gap_at(list: [Entry], id: ChangeId) -> Bool {
+  any entry in list {
+    entry.verdict is :gap(last)
+      and id.stream == entry.id.stream
+      and entry.id.number <= id.number <= last
+  }
+}
+
+spec fn is_needed(id: ChangeId, found: Map<ChangeId, Found>) -> Bool {
+  any _, file in found { file is :whole(summary) and summary.needs.includes(id) }
+}
+
+// A change that's neither applied nor found, though one that was found needs it or comes after it.
+spec fn is_missing(id: ChangeId, found: Map<ChangeId, Found>, applied: Point) -> Bool {
+  not applied.includes(id)
+    and not found.has(id)
+    and (is_needed(id, found)
+      or any later, _ in found { later.stream == id.stream and later.number > id.number })
+}
+
 // Lists the unapplied changes in each stream's order, including those that are only known to exist
 // because another comes after them or needs them.
 pub fn entries(found: Map<ChangeId, Found>, current: State, cutoff: Moment) -> List<Entry> {
@@ -36,6 +56,11 @@ pub fn entries(found: Map<ChangeId, Found>, current: State, cutoff: Moment) -> L
   }
 
   claim every entry in result { not current.applied.includes(entry.id) }
+
+  // The gaps are just the changes that are known to exist, but haven't been applied or found.
+  claim every id: ChangeId {
+    has_gap_at(result, id) == is_missing(id, found, current.applied)
+  }
 
   reach = furthest(found, current, cutoff)
   var all = gaps(found, current.applied)
@@ -78,15 +103,28 @@ fn reason(id: ChangeId, summary: Summary, reach: Point, current: State, cutoff: 
 
 fn gaps(found: Map<ChangeId, Found>, applied: Point) -> List<Entry> {
   claim every entry in result { not applied.includes(entry.id) }
+  claim every id: ChangeId {
+    if is_missing(id, found, applied) { has_gap_at(result, id) }
+  }
 
-  var needed = applied
-  for _, file in found {
-    if file is :whole(summary) { needed = needed.joined(summary.needs) }
+  claim every id: ChangeId {
+    if has_gap_at(result, id) { is_missing(id, found, applied) }
   }
 
   var all = List<Entry>(), seen = applied
-  for id in found.keys().sorted_by(id => id.number) {
+  ids = found.keys().sorted_by(id => id.number)
+  for at, id in ids {
     invariant seen.covers(applied)
+    invariant every done in 0..at { seen.includes(ids[done]) }
+    invariant every other: ChangeId {
+      if seen.includes(other) and not applied.includes(other) {
+        found.has(other) or has_gap_at(all, other)
+      }
+    }
+
+    invariant every other: ChangeId {
+      if has_gap_at(all, other) { is_missing(other, found, applied) }
+    }
 
     if seen.includes(id) { continue }
     next = seen.next_in(id.stream)
@@ -94,7 +132,20 @@ fn gaps(found: Map<ChangeId, Found>, applied: Point) -> List<Entry> {
     seen = seen.moved_to(id)
   }
 
-  for stream in Stream.all {
+  prove every id, _ in found { seen.includes(id) }
+  needed = all_needs(found)
+  for at, stream in Stream.all {
+    invariant every other: ChangeId {
+      if has_gap_at(all, other) { is_missing(other, found, applied) }
+    }
+
+    invariant every other: ChangeId {
+      if (seen.includes(other) or (needed.includes(other) and Int(other.stream) < at))
+          and not applied.includes(other) {
+        found.has(other) or has_gap_at(all, other)
+      }
+    }
+
     last = needed.at(stream)
     if last > seen.at(stream) {
       all.push(Entry { id: seen.next_in(stream), verdict: :gap(last) })
@@ -102,4 +153,16 @@ fn gaps(found: Map<ChangeId, Found>, applied: Point) -> List<Entry> {
   }
 
   all
+}
+
+// Returns the nearest point that includes all that these changes need.
+fn all_needs(found: Map<ChangeId, Found>) -> Point {
+  claim every id: ChangeId { result.includes(id) == is_needed(id, found) }
+
+  var needed = Point {}
+  for _, file in found {
+    if file is :whole(summary) { needed = needed.joined(summary.needs) }
+  }
+
+  needed
 }

@@ -43,8 +43,26 @@ pub fn Inbox.read(self, id: ChangeId) -> Reading {
 // Reads every change beyond a point. A name that begins with a dot is a file that's still being
 // copied.
 pub fn Inbox.survey(self, applied: Point) -> Survey {
+  // Each unapplied change that the folder listed is in the result, unless it has gone since.
+  claim if succeeds {
+    any io.Folder.list_names(_, _) returned names {
+      every name in names {
+        if changes.id_of_file(name) is some(id) and not applied.includes(id) {
+          result.found.has(id) or Inbox.read(_, id) returned :missing
+        }
+      }
+    }
+  }
+
   var survey = Survey {}
-  for name in @folder.list_names() {
+  names = @folder.list_names()
+  for at, name in names {
+    invariant every done in names[..at] {
+      if changes.id_of_file(done) is some(id) and not applied.includes(id) {
+        survey.found.has(id) or Inbox.read(_, id) returned :missing
+      }
+    }
+
     id = changes.id_of_file(name) else {
       if not name.starts_with(".") { survey.strays.push(name) }
       continue

@@ -18,6 +18,10 @@ pub fn hold(held: Hold, delay: Duration) -> Text {
 
 // Returns a line for each unapplied change, each gap and each stray file.
 pub fn unapplied(survey: Survey, current: State, now: Moment) -> List<Text> {
+  claim every listed in backlog.entries(survey.found, current, now - current.delay) {
+    result.has(entry(listed, current.delay))
+  }
+
   entries = backlog.entries(survey.found, current, now - current.delay)
   entries.map(listed => entry(listed, current.delay))
     + survey.strays.map(name => "{printf.replace_control_chars(name)}: not a change file's name")
