@@ -91,11 +91,16 @@ fn furthest(found: Map<ChangeId, Found>, current: State, cutoff: Moment) -> Poin
 
 // `reach` is how far the standby could go now.
 fn reason(id: ChangeId, summary: Summary, reach: Point, current: State, cutoff: Moment) -> Reason {
+  claim if result is :needs(other) {
+    other != id and summary.needs.includes(other) and not reach.includes(other)
+  }
+
   if reach.includes(id) { return :ready }
   if current.obstacle(id, summary.made, cutoff) is some(obstacle) { return :obstacle(obstacle) }
   for stream in Stream.all {
     number = summary.needs.at(stream)
-    if number > reach.at(stream) { return :needs(ChangeId { stream, number }) }
+    is_itself = stream == id.stream and number == id.number
+    if number > reach.at(stream) and not is_itself { return :needs(ChangeId { stream, number }) }
   }
 
   :behind(reach.next_in(id.stream))

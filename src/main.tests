@@ -83,6 +83,19 @@ test "status says why each change is waiting" {
   })
 }
 
+test "a change whose needs include its own number isn't said to wait for itself" {
+  with_standby(() => {
+    ship("claims-1", needs: `"claims":1,"payments":1`)
+    ship("claims-2", needs: `"claims":2`)
+    expect output_of("status s").ends_with("""
+      claims-1: made 2027-03-01T07:00:00.000Z, puts 0, deletes 0, needs payments-1
+      claims-2: made 2027-03-01T07:00:00.000Z, puts 0, deletes 0, behind claims-1
+      payments-1: missing
+
+      """)
+  })
+}
+
 test "the highest number can be listed" {
   with_standby(() => {
     ship("claims-9223372036854775807")
