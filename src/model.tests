@@ -151,7 +151,10 @@ fn Model.ask_standby(self, command: Str) -> scenarios.CommandResult? {
 fn Model.apply(edit self, options: Str, delay: Int) {
   result = @ask_standby("apply s {options}") else return
   @advance(delay)
-  expect result.stdout.lines()[0] == @positions_line()
+  lines = lines_of(result.stdout)
+  expect lines.size == 4 and lines[0] == @positions_line()
+  for stream in 0..3 { expect @possible_holds(stream, delay).has(lines[stream + 1]) }
+  expect result.exit_code == if lines.any(line => line.ends_with("damaged")) { 3 } else { 0 }
 }
 
 fn Model.run_briefly(edit self) {
@@ -265,30 +268,115 @@ fn Model.check_files(self) {
   }
 }
 
+// Says why a change can't be used, whatever it needs.
+fn Model.obstacle(self, stream: Int, number: Int, delay: Int) -> Text? {
+  if not @inbox.has((stream, number)) { return "missing" }
+  file = @whole_file(stream, number) else return "damaged"
+  if @promotion is not none { return "shut out by the promotion" }
+  if @stops_before.any(((held, first)) => held == stream and first <= number)
+      or @stops_at.any(hour => file.hour >= hour) {
+    return "held by a stop order"
+  }
+
+  if file.hour + delay > @hour { "not due until {time_of(file.hour + delay)}" } else { none }
+}
+
+// A stream may be said to wait for the first obstacle in any stream that its next change draws in.
+fn Model.possible_holds(self, held: Int, delay: Int) -> List<Text> {
+  var wanted = @positions, lines = List<Text>()
+  wanted[held] += 1
+  for _ in 0..=3 * last_number {
+    for stream in 0..3 {
+      for number in @positions[stream] + 1..=wanted[stream] {
+        if @obstacle(stream, number, delay) is some(why) {
+          lines.push_unique("{names[held]}: waiting for {names[stream]}-{number}, which is {why}")
+          break
+        }
+
+        file = @whole_file(stream, number) else panic("a change with no obstacle is whole")
+        for other in 0..3 { wanted[other] = max(wanted[other], file.need(other)) }
+      }
+    }
+  }
+
+  lines
+}
+
+// `reach` is how far the standby could go now.
+fn Model.reason(self, file: File, reach: [Int; 3]) -> Text {
+  if file.number <= reach[file.stream] { return "ready" }
+  if @obstacle(file.stream, file.number, @delay) is some(why) { return why }
+  for other in 0..3 {
+    need = file.need(other)
+    if need > reach[other] and (other, need) != (file.stream, file.number) {
+      return "needs {names[other]}-{need}"
+    }
+  }
+
+  "behind {names[file.stream]}-{reach[file.stream] + 1}"
+}
+
+// Returns the last change of a stream that an unapplied file is for or needs.
+fn Model.last_known(self, stream: Int) -> Int {
+  var last = 0
+  for (own, number), file in @inbox {
+    if number <= @positions[own] { continue }
+    last = max(last, file?.need(stream) else 0)
+    if own == stream { last = max(last, number) }
+  }
+
+  last
+}
+
+// Returns all that `status` and `promote` print after their first line.
+fn Model.report(self) -> List<Text> {
+  reach = @furthest(@delay)
+  var lines = [@positions_line()] + @listed_stops
+  for stream, name in names {
+    var gap_from: Int? = none
+    for number in @positions[stream] + 1..=@last_known(stream) {
+      if @inbox.has((stream, number)) {
+        gap_from = none
+        lines.push("{name}-{number}: {@describe(stream, number, reach)}")
+      } else if gap_from is some(first) {
+        lines[lines.size - 1] = "{name}-{first} to {name}-{number}: missing"
+      } else {
+        gap_from = number
+        lines.push("{name}-{number}: missing")
+      }
+    }
+  }
+
+  lines
+}
+
+fn Model.describe(self, stream: Int, number: Int, reach: [Int; 3]) -> Text {
+  file = @whole_file(stream, number) else return "damaged"
+  "made {time_of(file.hour)}, puts {file.keys_to(:put).size}, deletes {file.keys_to(:delete).size}, {@reason(file, reach)}"
+}
+
+// This leaves out the JSON reader's own words, which come after "damaged".
+fn lines_of(output: Str) -> List<Text> { output.lines().map(line => copy line.cut_text(" (").0) }
+
 fn Model.check_status(self) {
-  status = output_of("status s")
-  expect status.lines()[1] == @positions_line() and stops_in(status) == @listed_stops
+  role: Text = if @promotion is some(printed) {
+    printed.lines()[0]
+  } else {
+    "standby, {@delay * 3600}s behind"
+  }
+
+  expect lines_of(output_of("status s")) == [role] + @report()
 }
 
 fn Model.promote(edit self) {
   printed = output_of("promote s")
   if @promotion is some(first) {
     expect printed == first
-    return
+  } else {
+    lines = lines_of(printed)
+    expect lines[0].starts_with("main, promoted at ") and lines[1..] == @report()
+    @promotion = printed
   }
-
-  lines = printed.lines()
-  expect lines[1] == @positions_line()
-  for stream in 0..3 {
-    for number in 1..=last_number {
-      is_left = @inbox.has((stream, number)) and number > @positions[stream]
-      name = "{names[stream]}-{number}:"
-      listings = lines.count(line => line.starts_with(name) and not line.ends_with(": missing"))
-      expect listings == if is_left { 1 } else { 0 }
-    }
-  }
-
-  @promotion = printed
 }
 
 // A promotion ends what the other steps can do, so it isn't drawn among them.
