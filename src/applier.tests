@@ -52,6 +52,18 @@ test "a damaged file counts as a gap until it's shipped again" {
   })
 }
 
+test "a file that may not be read holds only its own stream, and doesn't prevent a promotion" {
+  with_standby(() => {
+    ship("claims-1")
+    ship("policies-1")
+    scenarios.main_host().edit_disk((edit disk) => disk.denied = ["s/inbox/claims-1.json"])
+    result = run_command("apply s")
+    expect result.exit_code == 3
+      and result.stdout.starts_with("applied policies-1 claims-0 payments-0")
+    expect output_of("promote s").contains("claims-1: damaged (")
+  })
+}
+
 test "a file that's shipped again isn't applied twice" {
   with_standby(() => {
     ship("claims-1", put: `"C-1":1`)

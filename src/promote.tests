@@ -84,9 +84,11 @@ test "a promotion that races a commit comes wholly before it or after it" {
   (first, second) = each(("apply s", "promote s"), ("promote s", "apply s"))
   operation = each(1..=120)
   with_commit_waiting(() => {
-    (_, other) =
+    (paused, other) =
       sim.pause_at_file_operation(operation, 1s, () => run_command(first), _ => run_command(second))
     if operation == 120 { expect other is none }  // So no operation was left out.
+    promoted = if first == "promote s" { paused } else { other else run_command("promote s") }
+    expect promoted.exit_code == 0 and output_of("promote s") == promoted.stdout
     expect_whole(promote())
   })
 }

@@ -1,3 +1,4 @@
+import sim
 import server/scenarios {
   check_all_or_nothing, check_concurrent, power_loss, run_command, write_file,
 }
@@ -104,6 +105,31 @@ test "a commit that can't be finished holds back later ones until it can" {
     scenarios.main_host().run_function(() => io.remove_tree("s/records/claims/C-1.json"))
     expect output_of("export s") == after
     expect apply() == "policies-2 claims-1 payments-1"
+  })
+}
+
+test "a slow commit never writes over a later one" {
+  run_as_written()  // Other tests damage the inputs of these commands.
+  operation = each(1..=120)
+  with_commit_waiting(() => {
+    (slow, later) = sim.pause_at_file_operation(
+      operation,
+      1s,
+      () => run_command("apply s"),
+      _ => {
+        ship("policies-3", put: `"P-1":"later","P-2":"later"`)
+        ship("claims-2", delete: `"C-1"`)
+        run_command("apply s")
+      },
+    )
+
+    if operation == 120 { expect later is none }  // So no operation was left out.
+    expect slow.exit_code == 0
+    if later is some(result) {
+      expect result.exit_code == 0
+      expect [record("policies/P-1"), record("policies/P-2"), record("claims/C-1")]
+        == ["\"later\"\n", "\"later\"\n", none]
+    }
   })
 }
 
