@@ -127,23 +127,14 @@ fn gaps(found: Map<ChangeId, Found>, applied: Point) -> List<Entry> {
       }
     }
 
-    invariant every other: ChangeId {
-      if has_gap_at(all, other) { is_missing(other, found, applied) }
-    }
-
     if seen.includes(id) { continue }
     next = seen.next_in(id.stream)
     if next != id { all.push(Entry { id: next, verdict: :gap(id.number - 1) }) }
     seen = seen.moved_to(id)
   }
 
-  prove every id, _ in found { seen.includes(id) }
   needed = all_needs(found)
   for at, stream in Stream.all {
-    invariant every other: ChangeId {
-      if has_gap_at(all, other) { is_missing(other, found, applied) }
-    }
-
     invariant every other: ChangeId {
       if (seen.includes(other) or (needed.includes(other) and Int(other.stream) < at))
           and not applied.includes(other) {

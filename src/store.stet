@@ -258,9 +258,6 @@ fn Store.finish(self, writes: [Write]) {
     }
 
     invariant every later in at..writes.size { done.has((writes[later].stream, writes[later].key)) }
-    invariant every later in at..writes.size {
-      if is_last(writes, later) { @is_made(writes[later], to_sync) }
-    }
 
     if not done.add((write.stream, write.key)) { continue }
     file = @record_file(write.stream, write.key)

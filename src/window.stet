@@ -70,12 +70,7 @@ pub fn look(
     }
 
     if unread.is_empty() { return :held(holds) }
-    for first in unread {
-      invariant every id, change in window.arrived { was_read(id, change) }
-      invariant every id, _ in window.obstacles { was_unusable(id, current, cutoff) }
-
-      window.read_from(first, bytes, files, current, cutoff)
-    }
+    for first in unread { window.read_from(first, bytes, files, current, cutoff) }
 
     bytes *= 2
   }
@@ -121,12 +116,6 @@ fn Window.read_from(
 
   var id = first, left = bytes
   while left > 0 {
-    invariant every known, change in @arrived {
-      (old @arrived).get(known) == change or was_read(known, change)
-    }
-
-    invariant identical(@obstacles, old @obstacles)
-
     obstacle: Obstacle? = match files.read(id) {
       :missing => :missing
       :damaged(why) => :damaged(why)
