@@ -25,12 +25,13 @@
 - A stop order only counts once `stop` has exited with 0. On a full disk it can't be saved, and nor can a commit.
 - Stop orders add up, so a later one never loosens an earlier one. `--at` and `--before` can't be given together.
 - Each change has to be old enough itself. One that's dated far ahead holds its stream until then.
-- A file that hasn't been applied may be replaced. One for a change that has been applied is ignored, even if it differs.
+- A file that hasn't been applied may be replaced. But a commit that has already read it uses what it read, even if it then waits for the lock, so only a stop order is sure to hold a change back. A file for a change that has been applied is ignored, even if it differs.
 - A change file is damaged if it has an unknown field, has no `needs`, both puts and deletes one key, may not be read, or isn't a regular file.
 - Deleting a record that isn't there succeeds. A record's value is kept as it came, without the spaces between its parts.
 - A file with a name that isn't a change's is never read, but `status` and `promote` list it unless it begins with a dot.
+- In that list, a change that names its own number in `needs` isn't said to need itself.
 - After a promotion, `apply`, `stop` and `resume` are refused, and `run` exits with 0. `status` also shows the files that came later.
-- `run` tries again every 5 s after trouble with the disk, and exits with 1 if the state is damaged or gone. It looks at least every 10 s, for files that inotify doesn't report.
+- `run` tries again every 5 s after trouble with the disk, or while the inbox is missing, and exits with 1 if the state is damaged or gone. It always uses the delay that the state has now. It looks at least every 10 s, for files that inotify doesn't report.
 - SIGTERM, SIGINT and SIGHUP give a commit that's under way a minute to finish.
 - Commits and promotion wait for an export, or for anyone who has an flock on records/. A stop order doesn't.
 - `init` refuses a folder that has a state or any records.

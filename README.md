@@ -64,18 +64,38 @@ Any command may run beside `run`. The exit code is 1 for a refusal or a failure,
 So the record files can lag during a commit, or after a crash. `run`, `apply`, `export` and `promote` each begin by finishing such a commit. To read records that agree with each other, use `export`.
 
 ## How sure it is
-**Proved,** for whatever changes have been read and whatever cutoff time is given:
-- A commit never crosses a gap, and includes all that each of its changes needs.
-- It includes no change made after the cutoff, and none that a stop order forbids.
-- No further point would meet those rules, and the positions never go back.
-- It holds the writes of just the changes that it passes, in each stream's order.
-- One command's stop orders are refused just when the standby has passed one of them or been promoted, and then none is added. Otherwise all of them are, in one update of the state. Only `resume` lifts one.
-- Once promoted, the state stays promoted and its positions never move.
-- A commit's writes are saved in the state before they're made, and a sync comes before the state forgets them.
-- The list behind `status` and `promote` has an entry for each unapplied change that was found, and none for an applied one.
-- `prune` removes only files whose names are of changes up to the positions that it's given.
+The proofs are about one run of the program. They take the file system's answers and the clock as they come, and say nothing about crashes, other runs, or whether a command ever ends.
 
-**Only tested:** reading the command line, the inbox and the clock, the gaps, reasons and wording in the list, how stop orders are listed and which one a refusal names, the record files' contents, and everything about restarts, locks and signals. That includes that no option is ignored, that records and positions agree after recovery, that a kill never leaves just some of a command's stop orders, and that a stop order or a promotion survives. The tests run the whole program against a model, and on a simulated machine with kills, power losses, failing disks and racing commands. The scripts in test/ use real ones of what they can: kills, locks and inotify.
+**Proved, of what's applied:**
+- A commit never crosses a gap, and includes all that each of its changes needs.
+- It includes no change that a stop order forbids, and none made after its cutoff. In every command, that's a reading of the clock less the standby's delay, or less the one given to `apply --delay`.
+- It's made from changes that were read from the inbox, and goes as far as they allow.
+- `apply`, and each round of `run`, only ends well once every further point is ruled out by a file that it asked for: one that was missing, unreadable, malformed, too young or stopped, or that needs more. So no file that it left unread could have made a difference.
+
+Turning a file's name and JSON into a change is only tested, and so is when `run` wakes up.
+
+**Proved, of the record files:**
+- A commit holds the writes of just the changes that it passes, in each stream's order. They're saved in the state before they're made.
+- A commit or a recovery gives each of those records its last write, and no other. It then syncs the files and their folders, and only after that does the state forget the writes.
+
+That each record has a file of its own, and that the lock keeps other runs out meanwhile, is only tested.
+
+**Proved, of the state:**
+- Only `init` makes a state. Every other save carries on from the state that it read: the delay is the same, no position goes back, and a promotion stays, with the positions frozen. Only `resume` lifts a stop order.
+- One command's stop orders are refused just when the standby has passed one of them or been promoted, and then none is added. Otherwise all of them are, in one update of the state, before `stop` succeeds.
+- The state's JSON reads back as the same state.
+- `prune` removes only files whose names are of changes up to positions that it has synced.
+
+**Proved, of the list** behind `status` and `promote`:
+- Each unapplied change's file in the inbox's listing is found, unless it has gone by the time that it's read.
+- The list has an entry for each unapplied change that was found, and none for an applied one. Each entry gets a line.
+- Its gaps are just the changes that are neither applied nor found, but that a found one needs or comes after.
+
+Passing those results along to be saved and printed is only tested. So are the list's order, reasons and wording.
+
+**Also only tested:** reading the command line, what `apply` says holds each stream, how stop orders are listed and which one a refusal names, `export`, and everything about restarts, locks and signals. That includes that no option is ignored, that records and positions agree after a crash, that a kill never leaves just some of a command's stop orders, and that a stop order or a promotion survives one.
+
+The tests run the whole program on a simulated machine with kills, power losses, failing disks and racing commands. They also compare it with a slow model, on generated runs of every command but `export`, before and after a promotion. There a stream has up to six changes of up to three writes, and the records, the inbox and the whole of `status` are compared after each step. The scripts in test/ use real kills, locks and inotify.
 
 **Checked at run time:** a change file that's cut short, misnamed or malformed counts as a gap, and a state file that's malformed or past its own stop order is refused. Neither has a checksum, so damage that leaves valid JSON isn't noticed.
 
