@@ -127,6 +127,11 @@ pub fn Store.commit(self, arrived: Arrived, cutoff: Moment) {
     last Store.update returned saved and writes == saved.unfinished
   }
 
+  // It only succeeds once the record files have the writes of its own commit.
+  claim if succeeds {
+    after State.advance(_, _, _) returned _ { Store.finish returned _ }
+  }
+
   _lock = @lock_and_recover()
 
   // A signal waits for this, so that a clean shutdown leaves nothing to recover.
