@@ -70,6 +70,20 @@ test "it keeps the delay that the standby has now, and not the one that it had a
   })
 }
 
+test "a commit that has waited for the lock keeps the delay that the standby has by then" {
+  with_standby(() => {
+    ship("claims-1", put: `"C-1":1`)
+    _ = scene.start_behind_reader("run s", () => {
+      remove_file("s/state.json")
+      _ = output_of("init s --delay 3h")
+    })
+
+    expect consistently(22s, () => record("claims/C-1") is none)
+    move_clock(1h)
+    expect becomes_true(11s, () => record("claims/C-1") == "1\n")
+  })
+}
+
 test "it outlasts a missing inbox, but not once the state has gone too" {
   with_standby(() => {
     process = start_command("run s")

@@ -1,6 +1,9 @@
 // Helpers for the tests that run the real main on a simulated machine. Its standby is in s/, and
 // its clock starts just after 09:00 on 2027-03-01.
-import server/scenarios { CommandResult, read_file, run_command, write_file }
+import io
+import server/scenarios {
+  CommandResult, HostProcess, main_host, read_file, run_command, start_command, wait, write_file,
+}
 import ./main
 
 pub fn on_empty_machine(scene: fn()) { scenarios.run(main.main, autostart: false, scene) }
@@ -49,4 +52,14 @@ pub fn with_commit_waiting(scene: fn()) {
     ship("claims-1", needs: `"policies":2`, put: `"C-1":"new"`)
     scene()
   })
+}
+
+// Starts a command while a reader has the lock on records/, and keeps it until `meanwhile` is done.
+pub fn start_behind_reader(command: Str, meanwhile: fn()) -> HostProcess {
+  var lock: io.Lock? = main_host().run_function(() => io.lock("s/records/"))
+  process = start_command(command)
+  wait(1s)
+  meanwhile()
+  main_host().run_function(() => { lock = none })
+  process
 }

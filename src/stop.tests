@@ -202,3 +202,20 @@ test "orders are listed once each in the order given, and one that's too late sa
       """
   })
 }
+
+test "a deletion that's stopped, replaced and resumed while a commit waits never arrives" {
+  with_standby(() => {
+    ship("policies-1", put: `"P-1":1`)
+    _ = apply()
+    ship("policies-2", delete: `"P-1"`)
+
+    process = scene.start_behind_reader("apply s", () => {
+      _ = output_of("stop s --before policies-2")
+      ship("policies-2", put: `"P-2":2`)
+      _ = output_of("resume s")
+    })
+
+    expect process.wait_for_exit(5s) == 0
+    expect [record("policies/P-1"), record("policies/P-2")] == ["1\n", "2\n"]
+  })
+}
