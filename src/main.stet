@@ -61,6 +61,12 @@ claim before State.advance(_, _, cutoff) {
   }
 }
 
+// A commit is made on the very state that was loaded before its files were read. So the delay
+// above is still the standby's, and nothing that an operator did meanwhile is missed.
+claim before State.advance(current, _, _) {
+  last Store.load_recovered returned seen and current == seen
+}
+
 // Whichever command saves the state, it carries on from the one that was on disk.
 claim before store.encode(saved) {
   State.new called or (last Store.decode returned was and saved.follows(was))

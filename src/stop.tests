@@ -219,3 +219,38 @@ test "a deletion that's stopped, replaced and resumed while a commit waits never
     expect [record("policies/P-1"), record("policies/P-2")] == ["1\n", "2\n"]
   })
 }
+
+test "a change that's held while it's replaced or removed is never applied as it was" {
+  run_as_written()  // Other tests damage the inputs of these commands.
+  order = each("", "--before policies-2", "--at 2027-03-01T07:30:00Z")
+  is_held_first = each(false, true)
+  is_replaced = each(false, true)
+  operation = each(1..=120)
+  with_standby(() => {
+    ship("policies-1", put: `"P-1":1`)
+    _ = apply()
+    ship("policies-2", at: "07:30", delete: `"P-1"`)
+    ship("claims-1", put: `"C-1":1`)  // Only a stop with no option holds this.
+    if is_held_first { _ = output_of("stop s {order}") }
+
+    (applier, was_in_time) = sim.pause_at_file_operation(
+      operation,
+      1m,
+      () => run_command("apply s"),
+      _ => {
+        if not is_held_first and run_command("stop s {order}").exit_code != 0 { return false }
+        scenarios.remove_file("s/inbox/policies-2.json")
+        if is_replaced { ship("policies-2", put: `"P-2":2`) }
+        _ = output_of("resume s")
+        true
+      },
+    )
+
+    if operation == 120 { expect was_in_time is none }  // So no operation was left out.
+    expect applier.exit_code == 0
+    if was_in_time == true {
+      expect apply() == "policies-{if is_replaced { 2 } else { 1 }} claims-1 payments-0"
+      expect record("policies/P-1") == "1\n" and (record("policies/P-2") is not none) == is_replaced
+    }
+  })
+}
