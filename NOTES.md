@@ -13,6 +13,7 @@
 7. Promotion lists every change that it leaves unapplied.
 8. When `stop` exits with 0, nothing that any of its options forbids is applied until `resume`. One command's orders are saved all together or not at all, even if it's killed or races a commit.
 9. No command ignores an option that it was given.
+10. If a change's file is replaced or removed while a stop order holds it, the old contents are never applied.
 
 ## Other rules
 - A change's age runs from the time that the main copy wrote in its file, by the standby's clock. So a file that arrives over an hour late is due at once, and a standby whose clock is set forward applies changes early.
@@ -25,7 +26,7 @@
 - A stop order only counts once `stop` has exited with 0. On a full disk it can't be saved, and nor can a commit.
 - Stop orders add up, so a later one never loosens an earlier one. `--at` and `--before` can't be given together.
 - Each change has to be old enough itself. One that's dated far ahead holds its stream until then.
-- A file that hasn't been applied may be replaced. But a commit that has already read it uses what it read, even if it then waits for the lock, so only a stop order is sure to hold a change back. A file for a change that has been applied is ignored, even if it differs.
+- A file that hasn't been applied may be replaced. But a commit that has already read it may use what it read, even after waiting for the lock. The sure way is to stop the change, replace or remove its file, and then resume. A file for a change that has been applied is ignored, even if it differs.
 - A change file is damaged if it has an unknown field, has no `needs`, both puts and deletes one key, may not be read, or isn't a regular file.
 - Deleting a record that isn't there succeeds. A record's value is kept as it came, without the spaces between its parts.
 - A file with a name that isn't a change's is never read, but `status` and `promote` list it unless it begins with a dot.

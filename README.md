@@ -54,6 +54,8 @@ policies-2: made 2026-05-04T09:30:00.000Z, puts 0, deletes 1, held by a stop ord
 
 `stop` takes `--before` any number of times, or `--at` any number of times, and each is a stop order. They're saved all together or not at all: if the standby has passed one, the message names it and none is saved.
 
+To correct a mistaken change, stop it, replace its file, and then resume.
+
 Any command may run beside `run`. The exit code is 1 for a refusal or a failure, 2 for a wrong command line, such as one that gives `--delay` twice, and 3 if `apply` is held up by a damaged file.
 
 ## Files
@@ -70,6 +72,7 @@ The proofs are about one run of the program. They take the file system's answers
 - A commit never crosses a gap, and includes all that each of its changes needs.
 - It includes no change that a stop order forbids, and none made after its cutoff. In every command, that's a reading of the clock less the standby's delay, or less the one given to `apply --delay`.
 - It's made from changes that were read from the inbox, and goes as far as they allow.
+- It's only made if the state is the same as before those files were read, and lifting a stop order always leaves a trace in the state.
 - `apply`, and each round of `run`, only ends well once every further point is ruled out by a file that it asked for: one that was missing, unreadable, malformed, too young or stopped, or that needs more. So no file that it left unread could have made a difference.
 
 Turning a file's name and JSON into a change is only tested, and so is when `run` wakes up.

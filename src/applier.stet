@@ -21,7 +21,7 @@ pub fn catch_up(standby: Store, other_delay: Duration?) -> Outcome {
   }
 
   // It commits just what the search found, and only ends once a search finds every stream held.
-  claim before Store.commit(_, arrived, _) {
+  claim before Store.commit(_, _, arrived, _) {
     last window.look returned :ready(found) and identical(arrived, found)
   }
 
@@ -36,7 +36,7 @@ pub fn catch_up(standby: Store, other_delay: Duration?) -> Outcome {
     delay = other_delay else current.delay
     cutoff = now - delay
     match window.look(Inbox.open(standby.inbox_folder()), current, cutoff) {
-      :ready(arrived) => standby.commit(arrived, cutoff)
+      :ready(arrived) => standby.commit(current, arrived, cutoff)
       :held(holds) => return Outcome { applied: current.applied, holds, delay }
     }
   }

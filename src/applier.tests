@@ -93,6 +93,7 @@ test "nothing is applied on a damaged state" {
         "\{}",
         `{"delay":0,"applied":{}}`,
         `{"delay":0,"applied":{"payments":9223372036854775807},"stops":[],"unfinished":[]}`,
+        `{"delay":0,"applied":{},"stops":[],"resumes":9223372036854775807,"unfinished":[]}`,
       ),
     )
     result = run_command("apply s")

@@ -29,6 +29,8 @@ pub type State {
   // The latest time at which any applied change was made.
   pub readonly newest: Moment?,
   pub readonly stops: List<StopOrder>,
+  // How many times stop orders have been lifted.
+  pub readonly resumes: Int = 0,
   pub readonly promotion: Promotion?,
   // The writes of the last commit, until the record files are known to have them.
   pub readonly unfinished: List<Write>,
@@ -40,6 +42,11 @@ pub type State {
   // Only `resume` lifts one.
   claim every method except [resume] {
     every order in old @stops { @stops.has(order) }
+  }
+  // An order that comes and goes leaves a trace, so a commit that missed it can tell.
+  claim every method {
+    @resumes > old @resumes
+      or (@resumes == old @resumes and every order in old @stops { @stops.has(order) })
   }
   // The positions never go back, and only `advance` moves them.
   claim every method { @applied.covers(old @applied) }
@@ -265,6 +272,7 @@ pub fn State.stop_here(edit self) {
 
 pub fn State.resume(edit self) {
   @check_is_standby()
+  if not @stops.is_empty() { @resumes += 1 }
   @stops.clear()
 }
 

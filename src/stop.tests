@@ -235,10 +235,17 @@ test "a change that's held while it's replaced or removed is never applied as it
 
     (applier, was_in_time) = sim.pause_at_file_operation(
       operation,
-      1m,
+      1s,
       () => run_command("apply s"),
       _ => {
-        if not is_held_first and run_command("stop s {order}").exit_code != 0 { return false }
+        if not is_held_first {
+          // If the commit wins, a stop is refused, or with no option holds the standby after it.
+          stop = run_command("stop s {order}")
+          if stop.stderr.contains("too late") or stop.stdout.contains("applied policies-2") {
+            return false
+          }
+        }
+
         scenarios.remove_file("s/inbox/policies-2.json")
         if is_replaced { ship("policies-2", put: `"P-2":2`) }
         _ = output_of("resume s")

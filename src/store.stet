@@ -16,9 +16,9 @@ import ./changes { Key, Write }
 import ./state { Arrived, Promotion, State, StopOrder }
 import ./streams { Stream }
 
-// A position counts files from 0, so only damage can put it this high, where counting on could
-// overflow.
-const impossible_position = 1 << 62
+// Positions and resumes are counted from 0, so only damage can put one this high, where counting on
+// could overflow.
+const impossible_count = 1 << 62
 
 pub type Store { pub readonly top: Path }
 
@@ -87,9 +87,11 @@ fn Store.update<E>(self, change: readonly fn(edit State) fails E) -> State {
 
 fn Store.decode(self, saved: [u8]) -> State {
   current = json.decode_saved<State>(saved) catch e { fail @damaged("{e}") }
-  if Stream.all.any(stream => current.applied.at(stream) >= impossible_position) {
+  if Stream.all.any(stream => current.applied.at(stream) >= impossible_count) {
     fail @damaged("no stream could have reached its positions")
   }
+
+  if current.resumes >= impossible_count { fail @damaged("it can't have been resumed so often") }
 
   current
 }
@@ -119,9 +121,10 @@ pub fn Store.load_recovered(self) -> State {
   @load()
 }
 
-// Advances as far as these changes allow. That's decided on the state as it is under its lock, and
-// not as it was when the changes were read.
-pub fn Store.commit(self, arrived: Arrived, cutoff: Moment) {
+// Advances as far as these changes allow, but only if the state is still `seen`, which was loaded
+// before they were read. Otherwise they have to be read again, since one may have been stopped,
+// replaced and resumed meanwhile.
+pub fn Store.commit(self, seen: State, arrived: Arrived, cutoff: Moment) {
   // The record files are only given writes that have been committed, here or in recovery.
   claim before Store.finish(_, writes) {
     last Store.update returned saved and writes == saved.unfinished
@@ -136,7 +139,7 @@ pub fn Store.commit(self, arrived: Arrived, cutoff: Moment) {
 
   // A signal waits for this, so that a clean shutdown leaves nothing to recover.
   tasks.uncanceled(forever, () => {
-    committed = @update((edit current) => current.advance(arrived, cutoff))
+    committed = @update((edit current) => if current == seen { current.advance(arrived, cutoff) })
     @finish(committed.unfinished)
   })
 }
