@@ -107,6 +107,47 @@ test "it outlasts a full or failing disk" {
   })
 }
 
+test "it carries on without inotify, if the system has run out of watches" {
+  is_running_first = each(false, true)
+  with_standby(() => {
+    most = if is_running_first { 2 } else { 0 }  // It begins by watching s/ and s/inbox/.
+    scenarios.main_host().edit_disk((edit disk) => disk.max_watches = most)
+    process = start_command("run s")
+    wait(1s)
+    write_file("s/inbox/.incoming/part", "")
+    wait(1m)
+    ship("claims-1", put: `"C-1":1`)
+    expect becomes_true(11s, () => record("claims/C-1") == "1\n")
+    expect process.stderr().count("can't watch") == 1
+
+    scenarios.main_host().edit_disk((edit disk) => disk.max_watches = none)
+    wait(11s)
+    expect_prompt_applier()
+  })
+}
+
+// Only a watch can notice both of these so soon.
+fn expect_prompt_applier() {
+  for number in 1..=2 {
+    ship("payments-{number}", put: "\"Y-1\":{number}")
+    expect becomes_true(1s, () => record("payments/Y-1") == "{number}\n")
+  }
+}
+
+test "it carries on if its folder is moved away and back" {
+  with_standby(() => {
+    _ = start_command("run s")
+    wait(1s)
+    scenarios.main_host().run_function(() => {
+      io.rename("s", "moved")
+      io.rename("moved", "s")
+    })
+
+    wait(11s)
+    expect_prompt_applier()
+  })
+}
+
 test "it logs a damaged file once, and ends at a damaged state" {
   with_standby(() => {
     write_file("s/inbox/claims-1.json", "")
