@@ -32,7 +32,7 @@
 - A file with a name that isn't a change's is never read, but `status` and `promote` list it unless it begins with a dot.
 - In that list, a change that names its own number in `needs` isn't said to need itself.
 - After a promotion, `apply`, `stop` and `resume` are refused, and `run` exits with 0. `status` also shows the files that came later.
-- `run` tries again every 5 s after trouble with the disk, or while the inbox is missing, and exits with 1 if the state is damaged or gone. It always uses the delay that the state has now. It looks at least every 10 s, for files that inotify doesn't report.
+- `run` tries again every 5 s after trouble with the disk, or while the inbox is missing, and exits with 1 if the state is damaged or gone, or can't be read at the start. It always uses the delay that the state has now. It looks at least every 10 s, for files that inotify doesn't report. If inotify fails, it says so once, carries on at that pace, and keeps trying to watch again.
 - SIGTERM, SIGINT and SIGHUP give a commit that's under way a minute to finish.
 - Commits and promotion wait for an export, or for anyone who has an flock on records/. A stop order doesn't.
 - `init` refuses a folder that has a state or any records.

@@ -25,17 +25,16 @@ pub fn run(standby: Store) {
 
   _ = standby.load()  // A folder that isn't a standby is refused before it's watched.
 
-  // The watch begins before the first look, so nothing arrives unseen between the two. It covers
-  // the state file as well as the inbox, which is how a resume or a promotion is noticed.
-  var watch = file_watch.watch_tree(standby.top, ["/records"])
-  var logged = List<Text>()
+  var watch: TreeWatch? = none, logged = List<Text>()
   while not tasks.is_canceled() {
+    // The watch begins before the look, so nothing arrives unseen between the two.
+    warnings = renew(edit watch, standby)
     outcome = applier.catch_up(standby, none) catch e {
       match e {
         Refusal(refusal) => return Log.line("{refusal}")
         io.Error(trouble) => {
           if tasks.is_canceled() { return }
-          log_news(edit logged, ["will try again: {trouble}"])
+          log_news(edit logged, warnings + ["will try again: {trouble}"])
           _ = tasks.sleep(retry_time)
           continue
         }
@@ -46,10 +45,24 @@ pub fn run(standby: Store) {
     damage = outcome.holds.filter(hold => hold.obstacle is :damaged(_))
     log_news(
       edit logged,
-      ["applied {outcome.applied}"] + damage.map(hold => wording.hold(hold, outcome.delay)),
+      warnings
+        + ["applied {outcome.applied}"]
+        + damage.map(hold => wording.hold(hold, outcome.delay)),
     )
     wait_for_news(edit watch, time_to_next_due(outcome))
   }
+}
+
+// Starts a watch if there's none, and returns a warning if it can't. The watch covers the state
+// file as well as the inbox, which is how a resume or a promotion is noticed.
+fn renew(edit watch: TreeWatch?, standby: Store) -> List<Text> {
+  if watch is none {
+    watch = file_watch.watch_tree(standby.top, ["/records"]) catch trouble {
+      return ["can't watch for files, so will look every {longest_wait}: {trouble}"]
+    }
+  }
+
+  []
 }
 
 // Logs the lines that weren't in the last report.
@@ -71,7 +84,13 @@ fn time_to_next_due(outcome: Outcome) -> Duration {
   soonest
 }
 
-fn wait_for_news(edit watch: TreeWatch, longest: Duration) {
-  _ = tasks.limit_waits(longest, () => watch.next())
+// A watch that fails is dropped, for the next round to renew.
+fn wait_for_news(edit watch: TreeWatch?, longest: Duration) {
+  if edit watch is some(open) {
+    _ = tasks.limit_waits(longest, () => open.next()) catch _ { watch = none }
+  } else {
+    _ = tasks.sleep(longest)
+  }
+
   _ = tasks.sleep(settling_time)
 }
