@@ -77,6 +77,22 @@ test "an order that makes no sense is refused" {
   })
 }
 
+test "a stop that also asks for help doesn't exit with 0 and save nothing" {
+  command = each(
+    "stop s --before claims-1 --help",
+    "stop s -h --at 2027-03-01T07:00:00Z",
+    "stop --help s --before=claims-1",
+  )
+
+  with_standby(() => {
+    result = run_command(command)
+    expect result.exit_code == 2
+      and result.stderr.contains("--help can't be given with another option")
+    expect not output_of("status s").contains("stop")
+    expect output_of("stop s {each("--help", "-h")}").starts_with("usage: standby stop")
+  })
+}
+
 test "a time at the edge of the calendar doesn't spoil the state" {
   with_standby(() => {
     write_file(
