@@ -72,3 +72,13 @@ test "every option makes a difference, or else the command line is refused" (pic
     }
   }
 }
+
+// The help is all that a command does, so any option beside it would be ignored.
+test "asking for help beside any other option is refused" (pick: u8, is_help_first: Bool) {
+  help: Text = each("--help", "-h")
+  for (command, choices) in commands_with_options() {
+    option = choices[pick % choices.size]
+    outcome = outcome_of(command, if is_help_first { [help, option] } else { [option, help] })
+    expect outcome.result.exit_code == 2 and outcome.status_after == outcome.status_before
+  }
+}
