@@ -1,7 +1,7 @@
 # Notes
 
 ## Open questions
-- **Should `--help` beside other options be refused?** For now it only prints the help and exits with 0, on any command. So `stop s --before claims-2 --help` saves no order, and rules 8 and 9 don't cover it.
+None.
 
 ## Rules that must always hold
 1. No change is applied ahead of one that it needs, or across a gap in its stream.

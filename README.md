@@ -56,7 +56,7 @@ policies-2: made 2026-05-04T09:30:00.000Z, puts 0, deletes 1, held by a stop ord
 
 To correct a mistaken change, stop it, replace its file, and then resume.
 
-Any command may run beside `run`. The exit code is 1 for a refusal or a failure, 2 for a wrong command line, such as one that gives `--delay` twice, and 3 if `apply` is held up by a damaged file.
+Any command may run beside `run`. The exit code is 1 for a refusal or a failure, 2 for a wrong command line, such as one that gives `--delay` twice or `--help` beside another option, and 3 if `apply` is held up by a damaged file.
 
 ## Files
 - **DIR/inbox/STREAM-NUMBER.json** is one change. Numbers start at 1, with no zeros in front. `time` is when the main copy made it, and `needs` has the positions that it needs, where a stream that's left out is 0. `put` and `delete` are optional. Copy a file in under a name that begins with a dot, and then rename it.

@@ -191,7 +191,20 @@ fn perform(command: Command) -> u8 {
   0
 }
 
+// Prints the help, or says what's wrong with the command line. Help beside another option is wrong,
+// since exiting with 0 would suggest that the option had been obeyed.
+fn explain(e: cli.Error) -> u8 {
+  if e.reason is :help and Env.args().count(arg => arg.starts_with("-")) > 1 {
+    return cli.report(cli.invalid("standby", "--help can't be given with another option"))
+  }
+
+  cli.report(e)
+}
+
 fn main() -> u8 {
-  command = cli.read<Command>("standby", reject_repeats: true) catch e { return cli.report(e) }
+  command = cli.read<Command>("standby", reject_repeats: true, prints_help: false) catch e {
+    return explain(e)
+  }
+
   perform(command) catch e { io.report(1, "standby: {e}") }
 }
