@@ -113,6 +113,23 @@ test "prune removes only the files that have been applied" {
   })
 }
 
+test "prune goes on past what it can't remove, and then names it" {
+  with_standby(() => {
+    for number in 1..=3 { ship("claims-{number}") }
+    _ = scene.apply()
+    scenarios.remove_file("s/inbox/claims-2.json")
+    write_file("s/inbox/claims-2.json/kept", "")
+    expect run_command("prune s") == CommandResult {
+      exit_code: 1,
+      stdout: "removed 2 files\n",
+      stderr: "standby: \"s/inbox/claims-2.json\": the folder isn't empty\n",
+    }
+
+    expect read_file("s/inbox/claims-{each(1, 3)}.json") is none
+    expect read_file("s/inbox/claims-2.json/kept") is not none
+  })
+}
+
 test "whatever interrupts a commit, pruning afterward loses no change" {
   with_commit_waiting(() => {
     _ = simulate(() => run_command("apply s"))
