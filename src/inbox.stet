@@ -85,6 +85,15 @@ pub fn Inbox.prune(self, applied: Point) -> Size {
     changes.id_of_file(name) is some(id) and applied.includes(id)
   }
 
+  // It tries every one that the folder listed, whatever becomes of the others.
+  claim io.Folder.list_names failed _ or any io.Folder.list_names(_, _) returned names {
+    every name in names {
+      if changes.id_of_file(name) is some(id) and applied.includes(id) {
+        io.Folder.remove(_, name, _) called
+      }
+    }
+  }
+
   var count = 0
   for name in @folder.list_names() {
     if changes.id_of_file(name) is some(id) and applied.includes(id) {
