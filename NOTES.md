@@ -35,4 +35,5 @@ None.
 - `run` tries again every 5 s after trouble with the disk, or while the inbox is missing, and exits with 1 if the state is damaged or gone, or can't be read at the start. It always uses the delay that the state has now. It looks at least every 10 s, for files that inotify doesn't report. If inotify fails, it says so once, carries on at that pace, and keeps trying to watch again.
 - SIGTERM, SIGINT and SIGHUP give a commit that's under way a minute to finish.
 - Commits and promotion wait for an export, or for anyone who has an flock on records/. A stop order doesn't.
+- `prune` goes on past an entry that it can't remove, such as a folder with files in it. Then it names the first such entry, and exits with 1.
 - `init` refuses a folder that has a state or any records.

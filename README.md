@@ -87,7 +87,7 @@ That each record has a file of its own, and that the lock keeps other runs out m
 - Only `init` makes a state. Every other save carries on from the state that it read: the delay is the same, no position goes back, and a promotion stays, with the positions frozen. Only `resume` lifts a stop order.
 - One command's stop orders are refused just when the standby has passed one of them or been promoted, and then none is added. Otherwise all of them are, in one update of the state, before `stop` succeeds.
 - The state's JSON reads back as the same state.
-- `prune` removes only files whose names are of changes up to positions that it has synced.
+- `prune` removes only files whose names are of changes up to positions that it has synced, and tries every such file in the inbox's listing.
 
 **Proved, of the list** behind `status` and `promote`:
 - Each unapplied change's file in the inbox's listing is found, unless it has gone by the time that it's read.

@@ -79,8 +79,11 @@ pub fn Inbox.survey(self, applied: Point) -> Survey {
   survey
 }
 
-// Removes the files of the changes that a point includes, and returns how many there were.
-pub fn Inbox.prune(self, applied: Point) -> Size {
+// `trouble` is with the first entry that couldn't be removed.
+pub data Pruned { count: Size = 0, trouble: io.Error? = none }
+
+// Removes the files of the changes that a point includes.
+pub fn Inbox.prune(self, applied: Point) -> Pruned {
   claim before io.Folder.remove(_, name, _) {
     changes.id_of_file(name) is some(id) and applied.includes(id)
   }
@@ -94,14 +97,25 @@ pub fn Inbox.prune(self, applied: Point) -> Size {
     }
   }
 
-  var count = 0
-  for name in @folder.list_names() {
+  var pruned = Pruned {}
+  names = @folder.list_names()
+  for at, name in names {
+    invariant every done in names[..at] {
+      if changes.id_of_file(done) is some(id) and applied.includes(id) {
+        io.Folder.remove(_, done, _) called
+      }
+    }
+
     if changes.id_of_file(name) is some(id) and applied.includes(id) {
-      @folder.remove(name, durable: false)
-      count += 1
+      @folder.remove(name, durable: false) catch trouble {
+        if pruned.trouble is none { pruned.trouble = trouble }
+        continue
+      }
+
+      pruned.count += 1
     }
   }
 
   @folder.sync()
-  count
+  pruned
 }

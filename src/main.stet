@@ -157,8 +157,9 @@ fn promote(standby: Store) {
 
 fn prune(standby: Store) {
   applied = standby.load_durable().applied
-  count = Inbox.open_to_prune(standby.inbox_folder()).prune(applied)
-  Console.print("removed {count.with_noun("file", "files")}")
+  pruned = Inbox.open_to_prune(standby.inbox_folder()).prune(applied)
+  Console.print("removed {pruned.count.with_noun("file", "files")}")
+  if pruned.trouble is some(trouble) { fail trouble }
 }
 
 // Cancels the work at a signal, and gives a commit that's under way a minute to finish.
