@@ -84,8 +84,9 @@ Once `run` has read the state, it's proved that no failed file operation ends it
 That each record has a file of its own, and that the lock keeps other runs out meanwhile, is only tested.
 
 **Proved, of the state:**
-- Only `init` makes a state. Every other save carries on from the state that it read: the delay is the same, no position goes back, and a promotion stays, with the positions frozen. Only `resume` lifts a stop order.
-- One command's stop orders are refused just when the standby has passed one of them or been promoted, and then none is added. Otherwise all of them are, in one update of the state, before `stop` succeeds.
+- Only `init` makes a state, and it replaces no file. Every other save carries on from the state that it read: the delay is the same, no position goes back, and a promotion stays, with the positions frozen. Only `resume` lifts a stop order.
+- One command's stop orders are refused just when the standby has passed one of them or been promoted, and then none is added. Otherwise all of them are, in one update of the state, before `stop` succeeds. With no option, they hold every stream where it is.
+- `promote` only succeeds once a promotion has been saved.
 - The state's JSON reads back as the same state.
 - `prune` removes only files whose names are of changes up to positions that it has synced, and tries every such file in the inbox's listing.
 

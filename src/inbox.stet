@@ -84,6 +84,7 @@ pub data Pruned { count: Size = 0, trouble: io.Error? = none }
 
 // Removes the files of the changes that a point includes.
 pub fn Inbox.prune(self, applied: Point) -> Pruned {
+  claim never uses files except [files.read, io.Folder.remove, io.Folder.sync]
   claim before io.Folder.remove(_, name, _) {
     changes.id_of_file(name) is some(id) and applied.includes(id)
   }

@@ -10,7 +10,7 @@ import ./daemon
 import ./inbox { Inbox }
 import ./state { Promotion, State, StopOrder }
 import ./store { Store }
-import ./streams { ChangeId }
+import ./streams { ChangeId, Stream }
 import ./wording
 
 // Keeps a copy of policies, claims and payments a set time behind the main one.
@@ -121,6 +121,7 @@ fn apply(standby: Store, options: Apply) -> u8 {
 fn Stop.orders(self) -> List<StopOrder> {
   claim every first in @before { result.has(:before(first)) }
   claim every limit in @at { result.has(:at(limit)) }
+  claim result.size == @before.size + @at.size
 
   @before.map(first => StopOrder.before(first)) + @at.map(limit => StopOrder.at(limit))
 }
@@ -176,6 +177,17 @@ fn perform(command: Command) -> u8 {
       and (every first in options.before { saved.stops.has(:before(first)) })
       and (every limit in options.at { saved.stops.has(:at(limit)) })
   }
+
+  // With no option, those are orders that hold every stream where it is.
+  claim if succeeds
+      and command is :stop(_, options)
+      and options.before.is_empty()
+      and options.at.is_empty() {
+    last Store.stop returned saved
+      and every stream: Stream { saved.stops.has(:before(saved.applied.next_in(stream))) }
+  }
+
+  claim if succeeds and command is :promote(_) { Store.promote returned _ }
 
   match command {
     :init(dir, options) => Store(dir.path()).create(options.delay)

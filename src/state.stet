@@ -51,6 +51,8 @@ pub type State {
   // The positions never go back, and only `advance` moves them.
   claim every method { @applied.covers(old @applied) }
   claim every method except [advance] { @applied == old @applied and @newest == old @newest }
+  // A commit's writes are kept until `finish` is told that they've been made.
+  claim every method except [advance, finish] { @unfinished == old @unfinished }
   // A promotion is for good, and leaves recovery nothing to write over the new main copy's records.
   claim every method {
     if old @promotion is not none { @promotion == old @promotion and @applied == old @applied }
@@ -63,7 +65,7 @@ pub State is Json { is_saved = true }
 pub type Arrived = Map<ChangeId, Change>
 
 pub fn State.new(delay: Duration) -> State {
-  claim result.delay == delay and result.applied == Point {}
+  claim result.delay == delay and result.applied == Point {} and result.newest is none
 
   State { delay, applied: Point {}, newest: none, stops: [], promotion: none, unfinished: [] }
 }
@@ -166,6 +168,11 @@ pub fn State.advance(edit self, arrived: Arrived, cutoff: Moment) {
     if @applied.includes(id) and not (old @applied).includes(id) {
       @newest is some(now) and now >= change.made
     }
+  }
+
+  // Nor is it later than all of them, which would refuse an order that's in time.
+  claim @newest == old @newest or any id, change in arrived {
+    @applied.includes(id) and not (old @applied).includes(id) and @newest == change.made
   }
 
   target = planner.furthest(@applied, @usable(arrived, cutoff))

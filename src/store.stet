@@ -33,6 +33,9 @@ fn Store.record_file(self, stream: Stream, key: Key) -> Path { "{@folder_of(stre
 
 // The state file comes last, so a folder that has one is complete.
 pub fn Store.create(self, delay: Duration) {
+  // It never replaces a file, so a second `init` can't undo a stop order or a promotion.
+  claim never uses files except [files.read, io.make_folders, io.save_new]
+
   if io.exists(@state_file()) { fail @already_made() }
   io.make_folders(@top)
   io.make_folders(@inbox_folder())
@@ -110,6 +113,8 @@ pub proof fn state_reads_back(current: State) {
 // Returns a state that a power loss can't undo. One that `load` returns may come from a run that
 // ended before it was synced.
 pub fn Store.load_durable(self) -> State {
+  claim if succeeds { last Store.update returned saved and saved == result }
+
   @update((edit _) => {})
 }
 
@@ -129,6 +134,9 @@ pub fn Store.commit(self, seen: State, arrived: Arrived, cutoff: Moment) {
   claim before Store.finish(_, writes) {
     last Store.update returned saved and writes == saved.unfinished
   }
+
+  // It advances by just the changes that it was given.
+  claim before State.advance(_, given, _) { identical(given, arrived) }
 
   // It only succeeds once the record files have the writes of its own commit.
   claim if succeeds {
@@ -152,6 +160,10 @@ pub fn Store.stop(self, orders: [StopOrder]) -> State {
     every order in orders { result.stops.has(order) }
   }
 
+  claim if succeeds and orders.is_empty() {
+    every stream: Stream { result.stops.has(:before(result.applied.next_in(stream))) }
+  }
+
   // There's just one save, so neither a kill nor a commit can come between two of the orders.
   claim Store.update.calls.size <= 1
 
@@ -167,6 +179,11 @@ pub fn Store.resume(self) { _ = @update((edit current) => current.resume()) }
 // Makes this copy the main one, at the positions that it has. `describe` is given the recovered
 // state, and isn't called if the copy has been promoted already.
 pub fn Store.promote<E>(self, describe: fn(State) -> Promotion fails E) -> State {
+  // It only succeeds once a promotion has been saved.
+  claim if succeeds {
+    last Store.update returned saved and saved == result and saved.promotion is not none
+  }
+
   _lock = @lock_and_recover()
   recovered = @load()
   promotion = recovered.promotion else describe(recovered)
