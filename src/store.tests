@@ -2,7 +2,9 @@ import sim
 import server/scenarios {
   check_all_or_nothing, check_concurrent, power_loss, run_command, write_file,
 }
-import ./scene { apply, output_of, record, refusal, ship, with_commit_waiting, with_standby }
+import ./scene {
+  apply, on_empty_machine, output_of, record, refusal, ship, with_commit_waiting, with_standby,
+}
 
 with scenarios
 
@@ -136,4 +138,48 @@ test "a slow commit never writes over a later one" {
 test "an export or a second applier never sees half of a commit" {
   (first, second) = each(("apply s", "export s"), ("export s", "apply s"), ("apply s", "apply s"))
   with_commit_waiting(() => check_concurrent(first, second, reads: ["export s"]))
+}
+
+test "recovery leaves no temporary file among the records" {
+  operation = each(1..=120)
+  with_commit_waiting(() => {
+    (_, killed) = sim.pause_at_file_operation(
+      operation,
+      1s,
+      () => run_command("apply s"),
+      caller => sim.kill(caller),
+    )
+    if operation == 120 { expect killed is none }  // So no operation was left out.
+    _ = apply()
+    names = scenarios.main_host().run_function(() => {
+      io.list_names("s/records/policies") + io.list_names("s/records/claims")
+    })
+
+    expect names == ["P-1.json", "C-1.json"]
+  })
+}
+
+test "recovery also sweeps up a temporary file for a record that it doesn't write" {
+  // A real kill left this name.
+  leftover = "s/records/payments/.k805.json.e9ec4731b245378f.saving~"
+  with_commit_waiting(() => {
+    write_file("s/records/claims/C-1.json/in-the-way", "")
+    expect run_command("apply s").exit_code == 1
+    scenarios.main_host().run_function(() => io.remove_tree("s/records/claims/C-1.json"))
+    write_file(leftover, "1")
+    expect output_of("export s") == after and scenarios.read_file(leftover) is none
+  })
+}
+
+test "a large commit outlasts a power loss even if a stream's records are on another disk" {
+  keys = List.filled_by(40, key => key)
+  on_empty_machine(() => {
+    scenarios.main_host().edit_disk((edit disk) => disk.mount("s/records/claims"))
+    _ = output_of("init s")
+    ship("policies-1", put: keys.map(key => "\"{key}\":1").join(","))
+    ship("claims-1", put: `"C-1":1`)
+    _ = apply()
+    power_loss()
+    expect record("claims/C-1") == "1\n" and keys.all(key => record("policies/{key}") == "1\n")
+  })
 }
