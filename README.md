@@ -74,8 +74,9 @@ The proofs are about one run of the program. They take the file system's answers
 - It's made from changes that were read from the inbox, and goes as far as they allow.
 - It's only made if the state is the same as before those files were read, and lifting a stop order always leaves a trace in the state.
 - `apply`, and each round of `run`, only ends well once every further point is ruled out by a file that it asked for: one that was missing, unreadable, malformed, too young or stopped, or that needs more. So no file that it left unread could have made a difference.
+- Once `run` has read the state, it never exits with a file error. That it keeps going until a signal, a promotion or a damaged or missing state is only tested.
 
-Once `run` has read the state, it's proved that no failed file operation ends it. Turning a file's name and JSON into a change is only tested, and so is when `run` wakes up.
+Turning a file's name and JSON into a change is only tested, and so is when `run` wakes up.
 
 **Proved, of the record files:**
 - A commit holds the writes of just the changes that it passes, in each stream's order. They're saved in the state before they're made.

@@ -21,8 +21,10 @@ pub fn catch_up(standby: Store, other_delay: Duration?) -> Outcome {
   }
 
   // It commits just what the search found, and only ends once a search finds every stream held.
-  claim before Store.commit(_, _, arrived, _) {
-    last window.look returned :ready(found) and identical(arrived, found)
+  claim before Store.commit(_, seen, arrived, _) {
+    last window.look(_, current, _, _) returned :ready(found)
+      and identical(arrived, found)
+      and identical(seen, current)
   }
 
   claim if succeeds {

@@ -20,7 +20,7 @@ const retry_time = 5s
 // Runs until the copy is promoted or the task is canceled. It outlasts trouble with the disk, since
 // that may pass, but fails if the state is damaged or gone.
 pub fn run(standby: Store) {
-  // Once it has read the state, no failed file operation ends it.
+  // Once it has read the state, it never fails with a file error.
   claim if fails io.Error { Store.load never returned _ }
 
   _ = standby.load()  // A folder that isn't a standby is refused before it's watched.

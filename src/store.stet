@@ -135,8 +135,8 @@ pub fn Store.commit(self, seen: State, arrived: Arrived, cutoff: Moment) {
     last Store.update returned saved and writes == saved.unfinished
   }
 
-  // It advances by just the changes that it was given.
-  claim before State.advance(_, given, _) { identical(given, arrived) }
+  // It only advances the state that was seen, and by just the changes that it was given.
+  claim before State.advance(current, given, _) { current == seen and identical(given, arrived) }
 
   // It only succeeds once the record files have the writes of its own commit.
   claim if succeeds {
