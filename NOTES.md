@@ -1,7 +1,13 @@
 # Notes
 
 ## Open questions
-None.
+- **Should `promote` go ahead when it can't read the whole inbox?** For now it's refused, to keep rule 7, if the inbox is missing or a file gives a disk error. The operator has to make the folder or move the file first. It could instead promote, and list what it couldn't read.
+- **Is there a largest change file?** For now there's none, so one that doesn't fit in memory ends any command that reads it with 102, `promote` included, and isn't named. With a limit it would count as damaged.
+- **Should `promote` wait for an export?** For now it waits as long as the export's reader does, and a commit that's waiting too may go first. It could instead give up after a while, or hold every stream as it begins to wait.
+- **Should removing or replacing a file be enough to withdraw a change?** For now it takes a stop order too, since a commit that's waiting for an export has read the file already. Reading it again under the lock would narrow the gap, but not close it.
+- **May the standby be on a disk that ignores case?** For now nothing checks, and there the keys `a` and `A` silently share one record. `init` could refuse such a disk.
+- **Should files have checksums?** For now damage that leaves valid JSON isn't noticed, even in a stop order in state.json. For change files, the main copy would have to write them.
+- **Should room be kept for a stop order on a full disk?** For now `stop` fails with 1, and `run` goes on as soon as there's room, perhaps before the operator tries again.
 
 ## Rules that must always hold
 1. No change is applied ahead of one that it needs, or across a gap in its stream.
@@ -23,7 +29,7 @@ None.
 - A standby starts empty, with every stream at 0. Records that exist already have to be shipped as changes.
 - If the standby has already passed any of a command's stop orders, none of them is saved, so the standby keeps going under its earlier orders. The message says "too late", and names the first one given that was passed.
 - Stop orders are saved and printed in the order given. One that's given twice, or is saved already, is listed once.
-- A stop order only counts once `stop` has exited with 0. On a full disk it can't be saved, and nor can a commit.
+- A stop order or a promotion only counts once its command has exited with 0. On a full disk neither can be saved, and nor can a commit.
 - Stop orders add up, so a later one never loosens an earlier one. `--at` and `--before` can't be given together.
 - Each change has to be old enough itself. One that's dated far ahead holds its stream until then.
 - A file that hasn't been applied may be replaced. But a commit that has already read it may use what it read, even after waiting for the lock. The sure way is to stop the change, replace or remove its file, and then resume. A file for a change that has been applied is ignored, even if it differs.
@@ -32,6 +38,7 @@ None.
 - A file with a name that isn't a change's is never read, but `status` and `promote` list it unless it begins with a dot.
 - In that list, a change that names its own number in `needs` isn't said to need itself.
 - After a promotion, `apply`, `stop` and `resume` are refused, and `run` exits with 0. `status` also shows the files that came later.
+- `status` takes no lock, so changes that are applied and pruned while it reads may be listed as missing.
 - `run` tries again every 5 s after trouble with the disk, or while the inbox is missing, and exits with 1 if the state is damaged or gone, or can't be read at the start. It always uses the delay that the state has now. It looks at least every 10 s, for files that inotify doesn't report. If inotify fails, it says so once, carries on at that pace, and keeps trying to watch again.
 - SIGTERM, SIGINT and SIGHUP give a commit that's under way a minute to finish.
 - Commits and promotion wait for an export, or for anyone who has an flock on records/. A stop order doesn't.

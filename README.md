@@ -2,7 +2,7 @@
 
 Keeps a copy of an insurer's policies, claims and payments an hour behind the main one, so that a mistaken deletion can be stopped before it arrives. Numbered change files land in any order. The applier commits up to the furthest point at which the three streams agree and every change is old enough.
 
-It runs on Linux. Build it with `stet release -o out/standby`, and put out/ on your PATH.
+It runs on Linux, on a disk that tells capitals from small letters. Build it with `stet release -o out/standby`, and put out/ on your PATH.
 
 ## Try it
 ```sh
