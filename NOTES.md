@@ -1,13 +1,8 @@
 # Notes
 
 ## Open questions
-- **Should `promote` go ahead when it can't read the whole inbox?** For now it's refused, to keep rule 7, if the inbox is missing or a file gives a disk error. The operator has to make the folder or move the file first. It could instead promote, and list what it couldn't read.
 - **Is there a largest change file?** For now there's none, so one that doesn't fit in memory ends any command that reads it with 102, `promote` included, and isn't named. With a limit it would count as damaged.
 - **Should `promote` wait for an export?** For now it waits as long as the export's reader does, and a commit that's waiting too may go first. It could instead give up after a while, or hold every stream as it begins to wait.
-- **Should removing or replacing a file be enough to withdraw a change?** For now it takes a stop order too, since a commit that's waiting for an export has read the file already. Reading it again under the lock would narrow the gap, but not close it.
-- **May the standby be on a disk that ignores case?** For now nothing checks, and there the keys `a` and `A` silently share one record. `init` could refuse such a disk.
-- **Should files have checksums?** For now damage that leaves valid JSON isn't noticed, even in a stop order in state.json. For change files, the main copy would have to write them.
-- **Should room be kept for a stop order on a full disk?** For now `stop` fails with 1, and `run` goes on as soon as there's room, perhaps before the operator tries again.
 
 ## Rules that must always hold
 1. No change is applied ahead of one that it needs, or across a gap in its stream.
@@ -26,13 +21,14 @@
 - Changes that need each other are one transaction, and go in the same commit or not at all.
 - Only the operator's `resume` lifts a stop order. A promotion can't be undone.
 - Promotion applies nothing, since the mistake may be among what's waiting. To catch up to a stop order without waiting out the hour, the operator runs `apply --delay 0s` first.
+- `promote` is refused if the inbox is missing or gives a disk error, to keep rule 7. The operator has to make the folder or move the file first.
 - A standby starts empty, with every stream at 0. Records that exist already have to be shipped as changes.
 - If the standby has already passed any of a command's stop orders, none of them is saved, so the standby keeps going under its earlier orders. The message says "too late", and names the first one given that was passed.
 - Stop orders are saved and printed in the order given. One that's given twice, or is saved already, is listed once.
 - A stop order or a promotion only counts once its command has exited with 0. On a full disk neither can be saved, and nor can a commit.
 - Stop orders add up, so a later one never loosens an earlier one. `--at` and `--before` can't be given together.
 - Each change has to be old enough itself. One that's dated far ahead holds its stream until then.
-- A file that hasn't been applied may be replaced. But a commit that has already read it may use what it read, even after waiting for the lock. The sure way is to stop the change, replace or remove its file, and then resume. A file for a change that has been applied is ignored, even if it differs.
+- A file that hasn't been applied may be replaced or removed. But a commit that has already read it may use what it read, even after waiting for the lock. Withdrawing a change for certain takes a stop order: stop the change, replace or remove its file, and then resume. A file for a change that has been applied is ignored, even if it differs.
 - A change file is damaged if it has an unknown field, has no `needs`, both puts and deletes one key, may not be read, or isn't a regular file.
 - Deleting a record that isn't there succeeds. A record's value is kept as it came, without the spaces between its parts.
 - A file with a name that isn't a change's is never read, but `status` and `promote` list it unless it begins with a dot.

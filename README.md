@@ -2,7 +2,7 @@
 
 Keeps a copy of an insurer's policies, claims and payments an hour behind the main one, so that a mistaken deletion can be stopped before it arrives. Numbered change files land in any order. The applier commits up to the furthest point at which the three streams agree and every change is old enough.
 
-It runs on Linux, on a disk that tells capitals from small letters. Build it with `stet release -o out/standby`, and put out/ on your PATH.
+It runs on Linux. A disk that ignores case isn't supported, and nothing checks for one: there the keys `a` and `A` would share a record. Build it with `stet release -o out/standby`, and put out/ on your PATH.
 
 ## Try it
 ```sh
@@ -55,6 +55,8 @@ policies-2: made 2026-05-04T09:30:00.000Z, puts 0, deletes 1, held by a stop ord
 `stop` takes `--before` any number of times, or `--at` any number of times, and each is a stop order. They're saved all together or not at all: if the standby has passed one, the message names it and none is saved.
 
 To correct a mistaken change, stop it, replace its file, and then resume.
+
+No room is kept for a stop order. If `stop` fails on a full disk, end `run` before you make room, or it may apply the mistake before you can try again.
 
 Any command may run beside `run`. The exit code is 1 for a refusal or a failure, 2 for a wrong command line, such as one that gives `--delay` twice or `--help` beside another option, and 3 if `apply` is held up by a damaged file.
 

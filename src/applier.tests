@@ -101,3 +101,35 @@ test "nothing is applied on a damaged state" {
     expect record("claims/C-1") is none
   })
 }
+
+test "a file that holds another change is named, and holds back the changes that need it" {
+  with_standby(() => {
+    ship("policies-1", put: `"P-1":{"holder":"Ada"}`)
+    write_file(
+      "s/inbox/claims-1.json",
+      `{"stream":"claims","number":7,"time":"2027-03-01T07:00:00Z","needs":{"policies":1}}`,
+    )
+    ship("payments-1", needs: `"claims":1`, put: `"Y-1":{"cents":42000}`)
+    result = run_command("apply s")
+    expect result.exit_code == 3 and result.stdout == """
+      applied policies-1 claims-0 payments-0
+      policies: waiting for policies-2, which is missing
+      claims: waiting for claims-1, which is damaged (it holds claims-7)
+      payments: waiting for claims-1, which is damaged (it holds claims-7)
+
+      """
+
+    stop = run_command("stop s --before claims-1 --help")
+    expect (stop.exit_code, stop.stdout) == (2, "") and stop.stderr.contains("--help")
+    expect output_of("status s") == """
+      standby, 3600s behind
+      applied policies-1 claims-0 payments-0
+      claims-1: damaged (it holds claims-7)
+      payments-1: made 2027-03-01T07:00:00.000Z, puts 1, deletes 0, needs claims-1
+
+      """
+
+    ship("claims-1", needs: `"policies":1`, put: `"C-1":{"cents":42000}`)
+    expect apply() == "policies-1 claims-1 payments-1"
+  })
+}

@@ -1,4 +1,5 @@
 // Promotion, through the real main.
+import io
 import sim
 import server/scenarios { power_loss, remove_file, run_command, wait, write_file }
 import ./scene { apply, output_of, record, refusal, ship, with_commit_waiting, with_standby }
@@ -107,5 +108,23 @@ test "a state file that's swapped during a promotion doesn't make it panic" {
 
     if operation == 40 { expect swap is none }  // So no operation was left out.
     expect result.exit_code == 0 or result.stderr.contains("is damaged")
+  })
+}
+
+test "promotion is refused while the inbox is missing" {
+  with_standby(() => {
+    ship("policies-1", put: `"P-1":{"holder":"Ada"}`)
+    _ = apply()
+    scenarios.main_host().run_function(() => io.remove_tree("s/inbox"))
+    result = run_command("promote s")
+    expect (result.exit_code, result.stdout) == (1, "") and result.stderr.contains("inbox")
+
+    ship("policies-2", delete: `"P-1"`)
+    expect output_of("status s") == """
+      standby, 3600s behind
+      applied policies-1 claims-0 payments-0
+      policies-2: made 2027-03-01T07:00:00.000Z, puts 0, deletes 1, ready
+
+      """
   })
 }
