@@ -28,6 +28,13 @@ pub fn Inbox.read(self, id: ChangeId) -> Reading {
     named == id and any io.Folder.read(_, _, _) returned bytes { contents == bytes }
   }
 
+  // However large a file is, it's only read up to 256 MiB, and its size never fails the command.
+  claim never uses files except [io.Folder.read]
+  claim before io.Folder.read(_, _, max_bytes) { max_bytes == 268_435_456 }
+  claim every io.Folder.read(_, _, _) failed trouble {
+    if trouble.reason is :too_large { succeeds and result is :damaged(_) }
+  }
+
   contents = @folder.read(changes.file_name(id)) catch e {
     return match e.reason {
       :missing => :missing

@@ -6,6 +6,7 @@ import file_changes
 import io
 import sockets
 import ./applier
+import ./changes
 import ./daemon
 import ./inbox { Inbox }
 import ./state { Promotion, State, StopOrder }
@@ -109,6 +110,10 @@ claim never uses files except [
 claim never uses State.advance except [Store.commit]
 claim never uses State.finish except [Store.finish]
 claim never uses Store.finish except [Store.commit, Store.lock_and_recover]
+
+// No command gets around the limit on a change file's size.
+claim never uses io.Folder.read except [Inbox.read]
+claim never uses changes.parse except [Inbox.read]
 
 // Returns 3 if a damaged file is in the way, since waiting won't mend that.
 fn apply(standby: Store, options: Apply) -> u8 {
