@@ -1,7 +1,6 @@
 # Notes
 
 ## Open questions
-- **Is there a largest change file?** For now there's none, so one that doesn't fit in memory ends any command that reads it with 102, `promote` included, and isn't named. With a limit it would count as damaged.
 - **Should `promote` wait for an export?** For now it waits as long as the export's reader does, and a commit that's waiting too may go first. It could instead give up after a while, or hold every stream as it begins to wait.
 
 ## Rules that must always hold
@@ -15,6 +14,7 @@
 8. When `stop` exits with 0, nothing that any of its options forbids is applied until `resume`. One command's orders are saved all together or not at all, even if it's killed or races a commit.
 9. No command ignores an option that it was given.
 10. If a change's file is replaced or removed while a stop order holds it, the old contents are never applied.
+11. A change file of over 256 MiB holds back only its own stream and the changes that need it, and is named.
 
 ## Other rules
 - A change's age runs from the time that the main copy wrote in its file, by the standby's clock. So a file that arrives over an hour late is due at once, and a standby whose clock is set forward applies changes early.
@@ -28,8 +28,8 @@
 - A stop order or a promotion only counts once its command has exited with 0. On a full disk neither can be saved, and nor can a commit.
 - Stop orders add up, so a later one never loosens an earlier one. `--at` and `--before` can't be given together.
 - Each change has to be old enough itself. One that's dated far ahead holds its stream until then.
-- A file that hasn't been applied may be replaced or removed. But a commit that has already read it may use what it read, even after waiting for the lock. Withdrawing a change for certain takes a stop order: stop the change, replace or remove its file, and then resume. A file for a change that has been applied is ignored, even if it differs.
-- A change file is damaged if it has an unknown field, has no `needs`, both puts and deletes one key, may not be read, or isn't a regular file.
+- A file that hasn't been applied may be replaced or removed. But a commit that has already read it may use what it read, even after waiting for the lock. Withdrawing a change for certain takes a stop order: stop the change, replace or remove its file, and then resume. A file for a change that has been applied is ignored and can be pruned, whatever its contents or size.
+- A change file is damaged if it's larger than 256 MiB, has an unknown field, has no `needs`, both puts and deletes one key, may not be read, or isn't a regular file.
 - Deleting a record that isn't there succeeds. A record's value is kept as it came, without the spaces between its parts.
 - A file with a name that isn't a change's is never read, but `status` and `promote` list it unless it begins with a dot.
 - In that list, a change that names its own number in `needs` isn't said to need itself.

@@ -61,7 +61,7 @@ No room is kept for a stop order. If `stop` fails on a full disk, end `run` befo
 Any command may run beside `run`. The exit code is 1 for a refusal or a failure, 2 for a wrong command line, such as one that gives `--delay` twice or `--help` beside another option, and 3 if `apply` is held up by a damaged file.
 
 ## Files
-- **DIR/inbox/STREAM-NUMBER.json** is one change. Numbers start at 1, with no zeros in front. `time` is when the main copy made it, and `needs` has the positions that it needs, where a stream that's left out is 0. `put` and `delete` are optional. Copy a file in under a name that begins with a dot, and then rename it.
+- **DIR/inbox/STREAM-NUMBER.json** is one change. Numbers start at 1, with no zeros in front. `time` is when the main copy made it, and `needs` has the positions that it needs, where a stream that's left out is 0. `put` and `delete` are optional. Copy a file in under a name that begins with a dot, and then rename it. It may have up to 256 MiB (268,435,456 bytes), and a larger one is damaged.
 - **DIR/records/STREAM/KEY.json** is one record. A key is 1 to 250 ASCII letters, digits, dots, dashes or underscores, with no dot first.
 - **DIR/state.json** has the positions, the stop orders and the promotion. A commit is saved there first, with its writes, and only then made in the record files.
 
@@ -76,6 +76,7 @@ The proofs are about one run of the program. They take the file system's answers
 - It's made from changes that were read from the inbox, and goes as far as they allow.
 - It's only made if the state is the same as before those files were read, and lifting a stop order always leaves a trace in the state.
 - `apply`, and each round of `run`, only ends well once every further point is ruled out by a file that it asked for: one that was missing, unreadable, malformed, too young or stopped, or that needs more. So no file that it left unread could have made a difference.
+- A change file is only read with a limit of 256 MiB. One that's over it counts as damaged, and doesn't make the read fail.
 - Once `run` has read the state, it never exits with a file error. That it keeps going until a signal, a promotion or a damaged or missing state is only tested.
 
 Turning a file's name and JSON into a change is only tested, and so is when `run` wakes up.
@@ -104,6 +105,6 @@ Passing those results along to be saved and printed is only tested. So are the l
 
 The tests run the whole program on a simulated machine with kills, power losses, failing disks and racing commands. They also compare it with a slow model, on generated runs of every command but `export`, before and after a promotion. There a stream has up to six changes of up to three writes, and the records, the inbox and the whole of `status` are compared after each step. The scripts in test/ use real kills, locks and inotify.
 
-**Checked at run time:** a change file that's cut short, misnamed or malformed counts as a gap, and a state file that's malformed or past its own stop order is refused. Neither has a checksum, so damage that leaves valid JSON isn't noticed.
+**Checked at run time:** a change file that's too large, cut short, misnamed or malformed counts as a gap, and a state file that's malformed or past its own stop order is refused. Neither has a checksum, so damage that leaves valid JSON isn't noticed.
 
-On one small machine, a backlog of 300,000 changes was applied in about 40 s and 13 MB, and a stop order in the middle of it took 20 ms. Changes that have to go together are held in memory together.
+On one small machine, a backlog of 300,000 changes was applied in about 40 s and 13 MB, and a stop order in the middle of it took 20 ms. A change of 256 MiB takes 1 to 2.5 GB of memory to apply, if its records have 1 KB or more each. With tens of millions of tiny writes, just reading it takes about 7.5 GB. Changes that have to go together are held in memory together.

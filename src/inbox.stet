@@ -4,6 +4,8 @@ import ./backlog { Summary, Survey }
 import ./changes { Change }
 import ./streams { ChangeId, Point }
 
+const max_file_mebibytes = 256
+
 pub type Inbox { folder: io.Folder }
 
 pub type Reading = whole(Change, size: Size) | missing | damaged(why: Text)
@@ -35,9 +37,10 @@ pub fn Inbox.read(self, id: ChangeId) -> Reading {
     if trouble.reason is :too_large { succeeds and result is :damaged(_) }
   }
 
-  contents = @folder.read(changes.file_name(id)) catch e {
+  contents = @folder.read(changes.file_name(id), max_bytes: max_file_mebibytes << 20) catch e {
     return match e.reason {
       :missing => :missing
+      :too_large => :damaged("it's larger than {max_file_mebibytes} MiB")
       :denied | :is_folder | :not_file | :link | :changed => :damaged("{e.reason}")
       else => fail e
     }
