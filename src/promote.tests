@@ -1,7 +1,7 @@
 // Promotion, through the real main.
 import io
 import sim
-import server/scenarios { power_loss, remove_file, run_command, wait, write_file }
+import server/scenarios { power_loss, remove_file, run_command, start_command, wait, write_file }
 import ./scene { apply, output_of, record, refusal, ship, with_commit_waiting, with_standby }
 
 with scenarios
@@ -126,5 +126,18 @@ test "promotion is refused while the inbox is missing" {
       policies-2: made 2027-03-01T07:00:00.000Z, puts 0, deletes 1, ready
 
       """
+  })
+}
+
+test "promotion doesn't wait for a reader, and a commit that does applies nothing afterward" {
+  (command, exit_code) = each(("apply s", 1), ("run s", 0))
+  with_commit_waiting(() => {
+    applier = scene.start_behind_reader(command, () => {
+      expect start_command("promote s").wait_for_exit(1s) == 0
+      expect promote() == before_commit
+    })
+
+    expect applier.wait_for_exit(1s) == exit_code and applier.stderr().contains("been promoted")
+    expect_whole(before_commit)
   })
 }

@@ -54,12 +54,20 @@ pub fn with_commit_waiting(scene: fn()) {
   })
 }
 
+// A reader has the lock on records/ until `meanwhile` is done, as a stalled export would.
+pub fn behind_reader<R>(meanwhile: fn() -> R) -> R {
+  var lock: io.Lock? = main_host().run_function(() => io.lock("s/records/"))
+  outcome = meanwhile()
+  main_host().run_function(() => { lock = none })
+  outcome
+}
+
 // Starts a command while a reader has the lock on records/, and keeps it until `meanwhile` is done.
 pub fn start_behind_reader(command: Str, meanwhile: fn()) -> HostProcess {
-  var lock: io.Lock? = main_host().run_function(() => io.lock("s/records/"))
-  process = start_command(command)
-  wait(1s)
-  meanwhile()
-  main_host().run_function(() => { lock = none })
-  process
+  behind_reader(() => {
+    process = start_command(command)
+    wait(1s)
+    meanwhile()
+    process
+  })
 }
