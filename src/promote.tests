@@ -1,7 +1,9 @@
 // Promotion, through the real main.
 import io
 import sim
-import server/scenarios { power_loss, remove_file, run_command, start_command, wait, write_file }
+import server/scenarios {
+  main_host, power_loss, remove_file, run_command, start_command, wait, write_file,
+}
 import ./scene { apply, output_of, record, refusal, ship, with_commit_waiting, with_standby }
 
 with scenarios
@@ -139,5 +141,58 @@ test "promotion doesn't wait for a reader, and a commit that does applies nothin
 
     expect applier.wait_for_exit(1s) == exit_code and applier.stderr().contains("been promoted")
     expect_whole(before_commit)
+  })
+}
+
+type Interlude = export | commit | interrupted_commit
+
+test "whenever a reader stalls, promotion only waits while there's a commit to finish" {
+  set_time_limit(120s)
+  run_as_written()  // Other tests damage the inputs of these commands.
+  interlude = each(Interlude.all)
+  is_unfinished_first = interlude != :interrupted_commit and each(false, true)
+  is_locked_first = each(false, true)
+  operation = each(1..=120)
+
+  // Behind a reader, the first 400 operations or so just try the lock again and again.
+  skipped = if is_locked_first { 380 } else { 0 }
+  with_commit_waiting(() => {
+    if is_unfinished_first { scene.interrupt_commit() }
+    process = start_command("promote s")
+
+    // In the middle of the promotion, any reader lets go, another command has a turn, and then a
+    // new reader stalls.
+    var lock = sim.pause_at_file_operation(
+      skipped + operation,
+      2s,
+      () => {
+        if is_locked_first { scene.behind_reader(() => wait(500ms)) }
+        wait(2s)  // The pause would end with this function.
+      },
+      _ => {
+        wait(1s)
+        match interlude {
+          :export => _ = output_of("export s")
+          :commit => _ = run_command("apply s")
+          :interrupted_commit => scene.interrupt_commit()
+        }
+
+        main_host().run_function(() => io.lock("s/records/"))
+      },
+    ).1
+
+    // So no operation was left out, though one that has to wait for the reader has no last one.
+    if operation == 1 { expect lock is not none }
+    if operation == 120 and not (is_unfinished_first and is_locked_first) { expect lock is none }
+    if process.wait_for_exit(1s) is none {
+      status = output_of("status s")
+      expect status.starts_with("standby") and status.contains("still to be finished")
+    }
+
+    main_host().run_function(() => { lock = none })
+    expect process.wait_for_exit(1s) == 0
+    power_loss()
+    expect_whole(process.stdout().lines()[1..].map(line => copy line))
+    expect run_command("apply s").exit_code == 1 and output_of("promote s") == process.stdout()
   })
 }

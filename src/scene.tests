@@ -54,6 +54,13 @@ pub fn with_commit_waiting(scene: fn()) {
   })
 }
 
+// Saves that commit, but leaves it unfinished in the record files.
+pub fn interrupt_commit() {
+  write_file("s/records/claims/C-1.json/in-the-way", "")
+  expect run_command("apply s").exit_code == 1
+  main_host().run_function(() => io.remove_tree("s/records/claims/C-1.json"))
+}
+
 // A reader has the lock on records/ until `meanwhile` is done, as a stalled export would.
 pub fn behind_reader<R>(meanwhile: fn() -> R) -> R {
   var lock: io.Lock? = main_host().run_function(() => io.lock("s/records/"))

@@ -184,6 +184,17 @@ pub fn Store.promote<E>(self, describe: fn(State) -> Promotion fails E) -> State
     last Store.update returned saved and saved == result and saved.promotion is not none
   }
 
+  // It only waits for the lock a moment at a time, and only waits again if the state that it has
+  // just read has a commit to finish.
+  claim before io.lock(_, wait, _) { wait <= 100ms }
+  claim before io.lock(_, _, _) {
+    after io.lock(_, _, _) failed _ { Store.decode called }
+  }
+
+  claim before io.lock(_, _, _) {
+    io.lock never called or (last Store.decode returned found and not found.unfinished.is_empty())
+  }
+
   _lock = @lock_and_recover()
   recovered = @load()
   promotion = recovered.promotion else describe(recovered)
