@@ -1,7 +1,7 @@
 # Notes
 
 ## Open questions
-- **Should `promote` wait for an export?** For now it waits as long as the export's reader does, and a commit that's waiting too may go first. It could instead give up after a while, or hold every stream as it begins to wait.
+None.
 
 ## Rules that must always hold
 1. No change is applied ahead of one that it needs, or across a gap in its stream.
@@ -15,6 +15,8 @@
 9. No command ignores an option that it was given.
 10. If a change's file is replaced or removed while a stop order holds it, the old contents are never applied.
 11. A change file of over 256 MiB holds back only its own stream and the changes that need it, and is named.
+12. A stalled export never keeps a promotion waiting.
+13. When `promote` succeeds, the record files hold exactly the positions that it printed, and nothing is applied afterwards.
 
 ## Other rules
 - A change's age runs from the time that the main copy wrote in its file, by the standby's clock. So a file that arrives over an hour late is due at once, and a standby whose clock is set forward applies changes early.
@@ -37,6 +39,8 @@
 - `status` takes no lock, so changes that are applied and pruned while it reads may be listed as missing.
 - `run` tries again every 5 s after trouble with the disk, or while the inbox is missing, and exits with 1 if the state is damaged or gone, or can't be read at the start. It always uses the delay that the state has now. It looks at least every 10 s, for files that inotify doesn't report. If inotify fails, it says so once, carries on at that pace, and keeps trying to watch again.
 - SIGTERM, SIGINT and SIGHUP give a commit that's under way a minute to finish.
-- Commits and promotion wait for an export, or for anyone who has an flock on records/. A stop order doesn't.
+- Commits and exports wait for an export, or for anyone who has an flock on records/. A stop order doesn't.
+- `promote` tries that lock for a tenth of a second, and only keeps trying while a commit is under way or was left unfinished. It gets its turn beside a `run` with a long backlog.
+- If a reader lets go while `promote` is reading the inbox, a waiting commit may still go first. The positions and the list that `promote` prints are then those after that commit. A file that lands while it's reading may not be listed.
 - `prune` goes on past an entry that it can't remove, such as a folder with files in it. Then it names the first such entry, and exits with 1.
 - `init` refuses a folder that has a state or any records.

@@ -65,7 +65,7 @@ Any command may run beside `run`. The exit code is 1 for a refusal or a failure,
 - **DIR/records/STREAM/KEY.json** is one record. A key is 1 to 250 ASCII letters, digits, dots, dashes or underscores, with no dot first.
 - **DIR/state.json** has the positions, the stop orders and the promotion. A commit is saved there first, with its writes, and only then made in the record files.
 
-So the record files can lag during a commit, or after a crash. `run`, `apply`, `export` and `promote` each begin by finishing such a commit. To read records that agree with each other, use `export`.
+So the record files can lag during a commit, or after a crash. `run`, `apply`, `export` and `promote` each begin by finishing such a commit. To read records that agree with each other, use `export`. Commits and other exports wait until its output has been read, but `stop` and `promote` don't.
 
 ## How sure it is
 The proofs are about one run of the program. They take the file system's answers and the clock as they come, and say nothing about crashes, other runs, or whether a command ever ends.
@@ -90,7 +90,8 @@ That each record has a file of its own, and that the lock keeps other runs out m
 **Proved, of the state:**
 - Only `init` makes a state, and it replaces no file. Every other save carries on from the state that it read: the delay is the same, no position goes back, and a promotion stays, with the positions frozen. Only `resume` lifts a stop order.
 - One command's stop orders are refused just when the standby has passed one of them or been promoted, and then none is added. Otherwise all of them are, in one update of the state, before `stop` succeeds. With no option, they hold every stream where it is.
-- `promote` only succeeds once a promotion has been saved.
+- `promote` only succeeds once a promotion has been saved, in a state that has no commit left to finish. Its list is worded for that very state.
+- It asks for the lock on records/ for at most a tenth of a second at a time, and only asks again if the state that it has just read has a commit to finish. That it gets its turn beside a busy `run` is only tested.
 - The state's JSON reads back as the same state.
 - `prune` removes only files whose names are of changes up to positions that it has synced, and tries every such file in the inbox's listing.
 
@@ -103,7 +104,7 @@ Passing those results along to be saved and printed is only tested. So are the l
 
 **Also only tested:** reading the command line, what `apply` says holds each stream, how stop orders are listed and which one a refusal names, `export`, and everything about restarts, locks and signals. That includes that no option is ignored, that records and positions agree after a crash, that a kill never leaves just some of a command's stop orders, and that a stop order or a promotion survives one.
 
-The tests run the whole program on a simulated machine with kills, power losses, failing disks and racing commands. They also compare it with a slow model, on generated runs of every command but `export`, before and after a promotion. There a stream has up to six changes of up to three writes, and the records, the inbox and the whole of `status` are compared after each step. The scripts in test/ use real kills, locks and inotify.
+The tests run the whole program on a simulated machine with kills, power losses, failing disks and racing commands. They also compare it with a slow model, on generated runs of every command but `export`, before and after a promotion. There a stream has up to six changes of up to three writes, and the records, the inbox and the whole of `status` are compared after each step. The scripts in test/ use real kills, locks, pipes, inotify and files of up to 1 TB.
 
 **Checked at run time:** a change file that's too large, cut short, misnamed or malformed counts as a gap, and a state file that's malformed or past its own stop order is refused. Neither has a checksum, so damage that leaves valid JSON isn't noticed.
 

@@ -90,6 +90,13 @@ claim before State.resume(_) {
   any cli.read<Command>(_, _, _, _, _) returned command { command is :resume(_) }
 }
 
+// A promotion's list is worded for the very state that's promoted, whatever commits came before it.
+claim before State.promote(current, promotion) {
+  last wording.unapplied(_, described, _) returned lines
+    and identical(described, current)
+    and promotion.unapplied == lines
+}
+
 // A file is only pruned once a power loss can't take the positions back before it.
 claim before Inbox.prune(_, applied) {
   last Store.load_durable returned saved and applied == saved.applied
@@ -109,7 +116,7 @@ claim never uses files except [
 
 claim never uses State.advance except [Store.commit]
 claim never uses State.finish except [Store.finish]
-claim never uses Store.finish except [Store.commit, Store.lock_and_recover]
+claim never uses Store.finish except [Store.commit, Store.try_lock_and_recover]
 
 // No command gets around the limit on a change file's size.
 claim never uses io.Folder.read except [Inbox.read]
@@ -150,11 +157,13 @@ fn status(standby: Store) {
 }
 
 fn promote(standby: Store) {
-  promoted = standby.promote(current => {
-    survey = Inbox.open(standby.inbox_folder()).survey(current.applied)
-    now = Clock.now()
-    Promotion { at: now, unapplied: wording.unapplied(survey, current, now) }
-  })
+  promoted = standby.promote(
+    applied => Inbox.open(standby.inbox_folder()).survey(applied),
+    (survey, current) => {
+      now = Clock.now()
+      Promotion { at: now, unapplied: wording.unapplied(survey, current, now) }
+    },
+  )
 
   print_state(promoted)
   promotion = promoted.promotion else panic("a promotion that succeeds is in the state")

@@ -6,19 +6,24 @@
 // 3. Save the state without the writes.
 //
 // Recovery repeats steps 2 and 3. Whoever takes those steps holds the lock on records/. The state
-// file has a lock of its own, which is only held while it's saved.
+// file has a lock of its own, which is only held while it's saved. Step 1 checks the state under
+// that lock, so it's all that a stop order needs, or a promotion with no commit to finish.
 import error
 import file_changes
 import io
 import json
 import tasks
+import ./backlog { Survey }
 import ./changes { Key, Write }
 import ./state { Arrived, Promotion, State, StopOrder }
-import ./streams { Stream }
+import ./streams { Point, Stream }
 
 // Positions and resumes are counted from 0, so only damage can put one this high, where counting on
 // could overflow.
 const impossible_count = 1 << 62
+
+// A promotion that's waiting for the lock on records/ looks this often at whether it needs it.
+const promotion_try_time = 100ms
 
 pub type Store { pub readonly top: Path }
 
@@ -122,7 +127,7 @@ pub fn Store.load_durable(self) -> State {
 pub fn Store.load_recovered(self) -> State {
   current = @load()
   if current.unfinished.is_empty() { return current }
-  _lock = @lock_and_recover()
+  _lock = @lock_and_recover(forever, () => {})
   @load()
 }
 
@@ -143,7 +148,7 @@ pub fn Store.commit(self, seen: State, arrived: Arrived, cutoff: Moment) {
     after State.advance(_, _, _) returned _ { Store.finish returned _ }
   }
 
-  _lock = @lock_and_recover()
+  _lock = @lock_and_recover(forever, () => {})
 
   // A signal waits for this, so that a clean shutdown leaves nothing to recover.
   tasks.uncanceled(forever, () => {
@@ -176,9 +181,14 @@ pub fn Store.stop(self, orders: [StopOrder]) -> State {
 
 pub fn Store.resume(self) { _ = @update((edit current) => current.resume()) }
 
-// Makes this copy the main one, at the positions that it has. `describe` is given the recovered
-// state, and isn't called if the copy has been promoted already.
-pub fn Store.promote<E>(self, describe: fn(State) -> Promotion fails E) -> State {
+// Makes this copy the main one, at the positions that it has. `survey` finds the changes beyond a
+// point. Commits may go on meanwhile, so `describe` is given the very state that's promoted, which
+// may include some of them. Neither is called if the copy has been promoted already.
+pub fn Store.promote<E>(
+  self,
+  survey: fn(Point) -> Survey fails E,
+  describe: readonly fn(Survey, State) -> Promotion,
+) -> State {
   // It only succeeds once a promotion has been saved.
   claim if succeeds {
     last Store.update returned saved and saved == result and saved.promotion is not none
@@ -195,23 +205,41 @@ pub fn Store.promote<E>(self, describe: fn(State) -> Promotion fails E) -> State
     io.lock never called or (last Store.decode returned found and not found.unfinished.is_empty())
   }
 
-  _lock = @lock_and_recover()
-  recovered = @load()
-  promotion = recovered.promotion else describe(recovered)
+  loop {
+    // If the lock can be had, it keeps a busy applier from starting another commit.
+    _lock = @lock_unless_finished()
+    seen = @load()
+    surveyed: Survey? = if seen.promotion is none { survey(seen.applied) } else { none }
 
-  // An earlier promotion is saved again, since its run may have ended before it was durable.
-  @update((edit current) => {
-    if current.applied != recovered.applied or not current.unfinished.is_empty() {
-      fail @damaged("something that doesn't hold the lock has changed it")
-    }
+    // An earlier promotion is saved again, since its run may have ended before it was durable.
+    updated = @update((edit current) => {
+      if current.promotion is not none or not current.unfinished.is_empty() { return }
+      if surveyed is some(found) and current.applied.covers(seen.applied) {
+        current.promote(describe(found, current))
+      } else {
+        fail @damaged("something has taken it back")
+      }
+    })
 
-    current.promote(promotion)
-  })
+    if updated.promotion is not none { return updated }
+  }
+}
+
+type NothingToFinish {}
+
+// Returns none if another has the lock but there's no commit to finish. That can come about during
+// the wait, as when an export finishes the commit and then stalls.
+fn Store.lock_unless_finished(self) -> io.Lock? {
+  @lock_and_recover(promotion_try_time, () => {
+    if @load().unfinished.is_empty() { fail NothingToFinish {} }
+  }) catch NothingToFinish(_) {
+    return none
+  }
 }
 
 // Writes the positions and then every record, as lines of JSON. They're all from the same commit.
 pub fn Store.export(self, add: fn([u8]) fails io.Error) {
-  _lock = @lock_and_recover()
+  _lock = @lock_and_recover(forever, () => {})
   add("\{\"applied\":{json.encode(@load().applied)}}\n")
   for stream in Stream.all {
     for name in io.list_names(@folder_of(stream)) {
@@ -227,18 +255,28 @@ pub fn Store.export(self, add: fn([u8]) fails io.Error) {
 }
 
 // While the result is held, nobody else moves the positions or changes the record files.
-fn Store.lock_and_recover(self) -> io.Lock {
+// `between_tries` can end the wait by failing.
+fn Store.lock_and_recover<E>(self, try_time: Duration, between_tries: fn() fails E) -> io.Lock {
+  if not io.exists(@state_file()) { fail @not_made() }
+  loop {
+    if @try_lock_and_recover(try_time) is some(lock) { return lock }
+    between_tries()
+  }
+}
+
+// Returns none if another has the lock for all of `wait`.
+fn Store.try_lock_and_recover(self, wait: Duration) -> io.Lock? {
   claim before Store.finish(_, writes) {
     last Store.update returned saved and writes == saved.unfinished
   }
 
-  // It only succeeds if there was nothing to finish, or that has been finished.
-  claim if succeeds {
+  // It only returns the lock if there was nothing to finish, or that has been finished.
+  claim if succeeds and result is not none {
     Store.finish returned _ or (last Store.load returned found and found.unfinished.is_empty())
   }
 
-  if not io.exists(@state_file()) { fail @not_made() }
-  lock = io.lock("{@records_folder()}/")
+  lock = io.lock("{@records_folder()}/", wait) catch io.Error { reason: :busy, .. } { return none }
+
   if not @load().unfinished.is_empty() {
     committed = @load_durable()
     for stream in Stream.all { _ = file_changes.remove_temps(@folder_of(stream)) }
