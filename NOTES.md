@@ -41,6 +41,7 @@ None.
 - SIGTERM, SIGINT and SIGHUP give a commit that's under way a minute to finish.
 - Commits and exports wait for an export, or for anyone who has an flock on records/. A stop order doesn't.
 - `promote` tries that lock for a tenth of a second, and only keeps trying while a commit is under way or was left unfinished. It gets its turn beside a `run` with a long backlog.
+- Any command that has waited 5 s for that lock says "waiting for the lock" on standard error, once for that wait, and goes on waiting.
 - If a reader lets go while `promote` is reading the inbox, a waiting commit may still go first. The positions and the list that `promote` prints are then those after that commit. A file that lands while it's reading may not be listed.
 - `prune` goes on past an entry that it can't remove, such as a folder with files in it. Then it names the first such entry, and exits with 1.
 - `init` refuses a folder that has a state or any records.

@@ -171,3 +171,22 @@ test "a signal in the middle of a commit leaves nothing to recover" {
     expect not output_of("status s").contains("still to be finished")
   })
 }
+
+test "it reports each long wait for the lock, and a signal ends one" {
+  with_standby(() => {
+    process = start_command("run s")
+    scene.behind_reader(() => {
+      ship("claims-1", put: `"C-1":1`)
+      wait(12s)
+    })
+
+    expect becomes_true(1s, () => record("claims/C-1") == "1\n")
+    scene.behind_reader(() => {
+      ship("claims-2")
+      wait(7s)
+      expect process.stderr().count("waiting for the lock") == 2
+      process.signal(:term)
+      expect process.wait_for_exit(1s) == 143
+    })
+  })
+}

@@ -22,7 +22,10 @@ import ./streams { Point, Stream }
 // could overflow.
 const impossible_count = 1 << 62
 
-// A promotion that's waiting for the lock on records/ looks this often at whether it needs it.
+// A command that has waited this long for the lock on records/ says so.
+const quiet_wait = 5s
+
+// A promotion that's waiting for that lock looks this often at whether it needs it.
 const promotion_try_time = 100ms
 
 pub type Store { pub readonly top: Path }
@@ -127,7 +130,7 @@ pub fn Store.load_durable(self) -> State {
 pub fn Store.load_recovered(self) -> State {
   current = @load()
   if current.unfinished.is_empty() { return current }
-  _lock = @lock_and_recover(forever, () => {})
+  _lock = @lock_and_recover(quiet_wait, () => {})
   @load()
 }
 
@@ -148,7 +151,7 @@ pub fn Store.commit(self, seen: State, arrived: Arrived, cutoff: Moment) {
     after State.advance(_, _, _) returned _ { Store.finish returned _ }
   }
 
-  _lock = @lock_and_recover(forever, () => {})
+  _lock = @lock_and_recover(quiet_wait, () => {})
 
   // A signal waits for this, so that a clean shutdown leaves nothing to recover.
   tasks.uncanceled(forever, () => {
@@ -239,7 +242,7 @@ fn Store.lock_unless_finished(self) -> io.Lock? {
 
 // Writes the positions and then every record, as lines of JSON. They're all from the same commit.
 pub fn Store.export(self, add: fn([u8]) fails io.Error) {
-  _lock = @lock_and_recover(forever, () => {})
+  _lock = @lock_and_recover(quiet_wait, () => {})
   add("\{\"applied\":{json.encode(@load().applied)}}\n")
   for stream in Stream.all {
     for name in io.list_names(@folder_of(stream)) {
@@ -258,8 +261,15 @@ pub fn Store.export(self, add: fn([u8]) fails io.Error) {
 // `between_tries` can end the wait by failing.
 fn Store.lock_and_recover<E>(self, try_time: Duration, between_tries: fn() fails E) -> io.Lock {
   if not io.exists(@state_file()) { fail @not_made() }
+  began = Clock.monotonic()
+  var has_said = false
   loop {
     if @try_lock_and_recover(try_time) is some(lock) { return lock }
+    if not has_said and Clock.monotonic() - began >= quiet_wait {
+      Log.line("waiting for the lock on {@records_folder().display()}, which an export may have")
+      has_said = true
+    }
+
     between_tries()
   }
 }

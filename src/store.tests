@@ -183,3 +183,23 @@ test "a large commit outlasts a power loss even if a stream's records are on ano
     expect record("claims/C-1") == "1\n" and keys.all(key => record("policies/{key}") == "1\n")
   })
 }
+
+test "a command that has waited 5 s for the lock says so once, and goes on waiting" {
+  (command, is_unfinished) =
+    each(("apply s", false), ("apply s", true), ("export s", false), ("promote s", true))
+  with_commit_waiting(() => {
+    if is_unfinished { scene.interrupt_commit() }
+    process = scene.behind_reader(() => {
+      waiter = scenarios.start_command(command)
+      scenarios.wait(4.5s)
+      expect waiter.stderr() == ""
+      scenarios.wait(1s)
+      expect waiter.stderr().contains("waiting for the lock")
+      expect waiter.wait_for_exit(12s) is none and waiter.stdout() == ""
+      waiter
+    })
+
+    expect process.wait_for_exit(1s) == 0 and process.stdout() == output_of(command)
+    expect process.stderr() == "waiting for the lock on s/records, which an export may have\n"
+  })
+}
