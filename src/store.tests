@@ -136,6 +136,7 @@ test "a slow commit never writes over a later one" {
 }
 
 test "an export or a second applier never sees half of a commit" {
+  set_time_limit(5m)  // The second command polls the lock all through each pause.
   (first, second) = each(("apply s", "export s"), ("export s", "apply s"), ("apply s", "apply s"))
   with_commit_waiting(() => check_concurrent(first, second, reads: ["export s"]))
 }
