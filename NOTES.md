@@ -35,7 +35,7 @@ None.
 - Deleting a record that isn't there succeeds. A record's value is kept as it came, without the spaces between its parts.
 - A file with a name that isn't a change's is never read, but `status` and `promote` list it unless it begins with a dot.
 - In that list, a change that names its own number in `needs` isn't said to need itself.
-- After a promotion, `apply`, `stop` and `resume` are refused, and `run` exits with 0. `status` also shows the files that came later.
+- After a promotion, `apply`, `stop` and `resume` are refused, and `run` exits with 0. An `apply` or a `run` that's waiting for the lock ends that way within 5 s. `status` also shows the files that came later.
 - `status` takes no lock, so changes that are applied and pruned while it reads may be listed as missing.
 - `run` tries again every 5 s after trouble with the disk, or while the inbox is missing, and exits with 1 if the state is damaged or gone, or can't be read at the start. It always uses the delay that the state has now. It looks at least every 10 s, for files that inotify doesn't report. If inotify fails, it says so once, carries on at that pace, and keeps trying to watch again.
 - SIGTERM, SIGINT and SIGHUP give a commit that's under way a minute to finish.

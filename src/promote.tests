@@ -144,6 +144,16 @@ test "promotion doesn't wait for a reader, and a commit that does applies nothin
   })
 }
 
+test "after a promotion, an applier stops waiting for a reader" {
+  (command, exit_code) = each(("apply s", 1), ("run s", 0))
+  with_commit_waiting(() => scene.behind_reader(() => {
+    applier = start_command(command)
+    wait(each(1s, 7s))
+    expect promote() == before_commit
+    expect applier.wait_for_exit(5s) == exit_code and applier.stderr().contains("been promoted")
+  }))
+}
+
 type Interlude = export | commit | interrupted_commit
 
 test "whenever a reader stalls, promotion only waits while there's a commit to finish" {

@@ -130,7 +130,7 @@ pub fn Store.load_durable(self) -> State {
 pub fn Store.load_recovered(self) -> State {
   current = @load()
   if current.unfinished.is_empty() { return current }
-  _lock = @lock_and_recover(quiet_wait, () => {})
+  _lock = @lock_to_apply()
   @load()
 }
 
@@ -151,7 +151,7 @@ pub fn Store.commit(self, seen: State, arrived: Arrived, cutoff: Moment) {
     after State.advance(_, _, _) returned _ { Store.finish returned _ }
   }
 
-  _lock = @lock_and_recover(quiet_wait, () => {})
+  _lock = @lock_to_apply()
 
   // A signal waits for this, so that a clean shutdown leaves nothing to recover.
   tasks.uncanceled(forever, () => {
@@ -228,18 +228,6 @@ pub fn Store.promote<E>(
   }
 }
 
-type NothingToFinish {}
-
-// Returns none if another has the lock but there's no commit to finish. That can come about during
-// the wait, as when an export finishes the commit and then stalls.
-fn Store.lock_unless_finished(self) -> io.Lock? {
-  @lock_and_recover(promotion_try_time, () => {
-    if @load().unfinished.is_empty() { fail NothingToFinish {} }
-  }) catch NothingToFinish(_) {
-    return none
-  }
-}
-
 // Writes the positions and then every record, as lines of JSON. They're all from the same commit.
 pub fn Store.export(self, add: fn([u8]) fails io.Error) {
   _lock = @lock_and_recover(quiet_wait, () => {})
@@ -254,6 +242,23 @@ pub fn Store.export(self, add: fn([u8]) fails io.Error) {
 
       add("{json.object().put("stream", stream).put("key", key).put("value", value).finish()}\n")
     }
+  }
+}
+
+// Gives up if the copy is promoted, so that a stalled export doesn't keep an applier from ending.
+fn Store.lock_to_apply(self) -> io.Lock {
+  @lock_and_recover(quiet_wait, () => @load().check_is_standby())
+}
+
+type NothingToFinish {}
+
+// Returns none if another has the lock but there's no commit to finish. That can come about during
+// the wait, as when an export finishes the commit and then stalls.
+fn Store.lock_unless_finished(self) -> io.Lock? {
+  @lock_and_recover(promotion_try_time, () => {
+    if @load().unfinished.is_empty() { fail NothingToFinish {} }
+  }) catch NothingToFinish(_) {
+    return none
   }
 }
 
