@@ -104,8 +104,8 @@ Passing those results along to be saved and printed is only tested. So are the l
 
 **Also only tested:** reading the command line, what `apply` says holds each stream, how stop orders are listed and which one a refusal names, `export`, and everything about restarts, locks and signals. That includes that no option is ignored, that records and positions agree after a crash, that a kill never leaves just some of a command's stop orders, and that a stop order or a promotion survives one.
 
-The tests run the whole program on a simulated machine with kills, power losses, failing disks and racing commands. They also compare it with a slow model, on generated runs of every command but `export`, before and after a promotion. There a stream has up to six changes of up to three writes, and the records, the inbox and the whole of `status` are compared after each step. The scripts in test/ use real kills, locks, pipes, inotify and files of up to 1 TB.
+The tests run the whole program on a simulated machine with kills, power losses, failing disks and racing commands. They also compare it with a slow model, on generated runs of every command but `export`, before and after a promotion. There a stream has up to six changes of up to three writes, and the records, the inbox and the whole of `status` are compared after each step. The scripts in test/ use real kills, locks, pipes, inotify and sparse files of up to 1 TB.
 
 **Checked at run time:** a change file that's too large, cut short, misnamed or malformed counts as a gap, and a state file that's malformed or past its own stop order is refused. Neither has a checksum, so damage that leaves valid JSON isn't noticed.
 
-On one small machine, a backlog of 300,000 changes was applied in about 40 s and 13 MB, and a stop order in the middle of it took 20 ms. A change of 256 MiB takes 1 to 2.5 GB of memory to apply, if its records have 1 KB or more each. With tens of millions of tiny writes, just reading it takes about 7.5 GB. Changes that have to go together are held in memory together.
+On one small machine, a backlog of 300,000 changes was applied in about 40 s and 13 MB, and a stop order in the middle of it took 20 ms. A change of 256 MiB takes about 1.5 GB of memory to apply if its records have 1 KB each, and 1 to 2.5 GB if it has just one. With tens of millions of tiny writes, just reading it takes about 7.5 GB. Changes that have to go together are held in memory together.
