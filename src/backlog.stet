@@ -1,20 +1,8 @@
 // Accounts for every change that a standby hasn't applied.
-import ./changes { Change }
+import ./changes { Summaries, Summary }
 import ./planner
 import ./state { Obstacle, State }
 import ./streams { ChangeId, Number, Point, Stream }
-
-// A change without its records, so that a large backlog fits in memory.
-pub data Summary { made: Moment, needs: Point, puts: Size, deletes: Size }
-
-pub fn Summary.of(change: Change) -> Summary {
-  Summary {
-    made: change.made,
-    needs: change.needs,
-    puts: change.writes.count(write => write.value is not none),
-    deletes: change.writes.count(write => write.value is none),
-  }
-}
 
 pub type Found = whole(Summary) | damaged(why: Text)
 
@@ -62,12 +50,16 @@ pub fn entries(found: Map<ChangeId, Found>, current: State, cutoff: Moment) -> L
     has_gap_at(result, id) == is_missing(id, found, current.applied)
   }
 
-  reach = furthest(found, current, cutoff)
+  over = current.over_limit(summaries_of(found))
+  reach = furthest(found, current, cutoff, over)
   var all = gaps(found, current.applied)
   for id, file in found {
     if current.applied.includes(id) { continue }
     verdict: Verdict = match file {
-      :whole(summary) => :waiting(summary, reason(id, summary, reach, current, cutoff))
+      :whole(summary) => {
+        obstacle = current.obstacle(id, summary.made, cutoff, over.has(id))
+        :waiting(summary, reason(id, summary, reach, obstacle))
+      }
       :damaged(why) => :damaged(why)
     }
 
@@ -78,10 +70,26 @@ pub fn entries(found: Map<ChangeId, Found>, current: State, cutoff: Moment) -> L
   all
 }
 
-fn furthest(found: Map<ChangeId, Found>, current: State, cutoff: Moment) -> Point {
+// Leaves out the changes with no deletions, which make no difference to the limit.
+fn summaries_of(found: Map<ChangeId, Found>) -> Summaries {
+  var summaries = Summaries()
+  for id, file in found {
+    if file is :whole(summary) and summary.deletes > 0 { summaries[id] = summary }
+  }
+
+  summaries
+}
+
+fn furthest(
+  found: Map<ChangeId, Found>,
+  current: State,
+  cutoff: Moment,
+  over: Set<ChangeId>,
+) -> Point {
   var usable = Map<ChangeId, Point>()
   for id, file in found {
-    if file is :whole(summary) and current.obstacle(id, summary.made, cutoff) is none {
+    if file is :whole(summary)
+        and current.obstacle(id, summary.made, cutoff, over.has(id)) is none {
       usable[id] = summary.needs
     }
   }
@@ -90,13 +98,13 @@ fn furthest(found: Map<ChangeId, Found>, current: State, cutoff: Moment) -> Poin
 }
 
 // `reach` is how far the standby could go now.
-fn reason(id: ChangeId, summary: Summary, reach: Point, current: State, cutoff: Moment) -> Reason {
+fn reason(id: ChangeId, summary: Summary, reach: Point, obstacle: Obstacle?) -> Reason {
   claim if result is :needs(other) {
     other != id and summary.needs.includes(other) and not reach.includes(other)
   }
 
   if reach.includes(id) { return :ready }
-  if current.obstacle(id, summary.made, cutoff) is some(obstacle) { return :obstacle(obstacle) }
+  if obstacle is some(own) { return :obstacle(own) }
   for stream in Stream.all {
     number = summary.needs.at(stream)
     is_itself = stream == id.stream and number == id.number

@@ -23,6 +23,20 @@ pub Write is Json
 // `made` is when the main copy made the change.
 pub data Change { made: Moment, needs: Point, writes: List<Write> }
 
+// A change without its records, so that a large backlog fits in memory.
+pub data Summary { made: Moment, needs: Point, puts: Size, deletes: Size }
+
+pub fn Summary.of(change: Change) -> Summary {
+  Summary {
+    made: change.made,
+    needs: change.needs,
+    puts: change.writes.count(write => write.value is not none),
+    deletes: change.writes.count(write => write.value is none),
+  }
+}
+
+pub type Summaries = Map<ChangeId, Summary>
+
 pub data Damaged { why: Text }
 
 data ChangeFile {

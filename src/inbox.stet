@@ -1,7 +1,7 @@
 // The folder where change files land. Others fill it, so no link in it is followed.
 import io
-import ./backlog { Summary, Survey }
-import ./changes { Change }
+import ./backlog { Survey }
+import ./changes { Change, Summary }
 import ./streams { ChangeId, Point }
 
 const max_file_mebibytes = 256

@@ -9,6 +9,7 @@ import ./applier
 import ./changes
 import ./daemon
 import ./inbox { Inbox }
+import ./limit { Allowance }
 import ./state { Promotion, State, StopOrder }
 import ./store { Store }
 import ./streams { ChangeId, Stream }
@@ -23,6 +24,7 @@ type Command =
   | export(dir: cli.File)        // print the positions and the records, all from one commit
   | stop(dir: cli.File, Stop)    // order a stop, which with no option is where the standby is now
   | resume(dir: cli.File)        // lift every stop order
+  | limit(dir: cli.File, Limit)  // set or remove the limit on deletions
   | promote(dir: cli.File)       // make this copy the main one, and list the unapplied changes
   | prune(dir: cli.File)         // remove the inbox's files that have been applied
 
@@ -39,6 +41,11 @@ data Stop {
   at: List<Moment>,        // never apply a change made at or after this time
 } where before.is_empty() or at.is_empty(), "give --before or --at, but not both"
 
+data Limit {
+  deletes: Allowance?,  // hold a stream that deletes more than this in an hour
+  off: Bool,            // remove the limit, and forget the tallies
+} where off == (deletes is none), "give exactly one of --deletes and --off"
+
 type Delay = Duration
   where it >= 0s and it == Duration.from_ms(it.ms()),
     "must be a whole number of milliseconds, and not negative"
@@ -47,6 +54,7 @@ Command is cli.Cli
 Init is cli.Cli
 Apply is cli.Cli
 Stop is cli.Cli { before as "--before CHANGE", at as "--at TIME" }
+Limit is cli.Cli { deletes as "--deletes N" }
 
 // Whichever command commits, its cutoff is the clock less the delay. That's the standby's own,
 // unless the command line is `apply --delay`.
@@ -141,6 +149,7 @@ fn Stop.orders(self) -> List<StopOrder> {
 fn print_state(current: State) {
   Console.print(wording.role(current))
   Console.print("applied {current.applied}")
+  if current.limit is some(limit) { Console.print("deletion limit {limit.allowance} an hour") }
   for order in current.stops { Console.print("{order}") }
 }
 
@@ -211,6 +220,7 @@ fn perform(command: Command) -> u8 {
     :export(dir) => io.with_stdout(add => Store(dir.path()).export(add))
     :stop(dir, options) => print_state(Store(dir.path()).stop(options.orders()))
     :resume(dir) => Store(dir.path()).resume()
+    :limit(dir, options) => print_state(Store(dir.path()).set_limit(options.deletes))
     :promote(dir) => promote(Store(dir.path()))
     :prune(dir) => prune(Store(dir.path()))
   }
@@ -231,6 +241,11 @@ fn explain(e: cli.Error) -> u8 {
 fn main() -> u8 {
   command = cli.read<Command>("standby", reject_repeats: true, prints_help: false) catch e {
     return explain(e)
+  }
+
+  // `reject_repeats` lets a flag be repeated.
+  if Env.args().count(arg => arg == "--off") > 1 {
+    return cli.report(cli.invalid("standby", "--off was given twice"))
   }
 
   perform(command) catch e { io.report(1, "standby: {e}") }

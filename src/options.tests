@@ -11,6 +11,8 @@ fn sample_values(option: Str) -> List<Text> {
     "--before" => ["claims-1", "claims-2", "policies-1"]
     "--at" => ["2027-03-01T07:00:00Z", "2027-03-01T07:30:00Z", "2027-03-01T08:00:00Z"]
     "--delay" => ["3h", "4h", "5h"]
+    "--deletes" => ["0", "1", "2"]
+    "--off" => [""]
     else => panic("{option} needs sample values")
   }
 }
@@ -63,7 +65,9 @@ test "every option makes a difference, or else the command line is refused" (pic
 
     outcome = outcome_of(command, options)
     if outcome.result.exit_code == 2 {
-      expect options.size > 1 and outcome.status_after == outcome.status_before
+      is_option_missing = command == "limit" and options.is_empty()
+      expect (options.size > 1 or is_option_missing)
+        and outcome.status_after == outcome.status_before
       continue
     }
 

@@ -45,7 +45,15 @@ test "promotion applies nothing, and lists what's left" {
 }
 
 test "neither a restart, a late file nor a command gets past a promotion" {
-  command = each("apply s", "apply s --delay 0s", "resume s", "stop s", "stop s --before claims-5")
+  command = each(
+    "apply s",
+    "apply s --delay 0s",
+    "resume s",
+    "stop s",
+    "stop s --before claims-5",
+    "limit s --deletes 1",
+    "limit s --off",
+  )
   with_commit_waiting(() => {
     first = output_of("promote s")
     power_loss()

@@ -2,7 +2,8 @@
 // can't disagree after a crash.
 import json { Json }
 import time
-import ./changes { Change, Write }
+import ./changes { Change, Summaries, Summary, Write }
+import ./limit { Allowance, Limit }
 import ./planner
 import ./streams { ChangeId, Point, Position, Stream }
 
@@ -32,6 +33,7 @@ pub type State {
   // How many times stop orders have been lifted.
   pub readonly resumes: Int = 0,
   pub readonly promotion: Promotion?,
+  pub readonly limit: Limit? = none,
   // The writes of the last commit, until the record files are known to have them.
   pub readonly unfinished: List<Write>,
 }
@@ -92,14 +94,28 @@ fn StopOrder.forbids(self, id: ChangeId, made: Moment) -> Bool {
 }
 
 // Why a change can't be used, even if all that it needs has been applied.
-pub type Obstacle = missing | damaged(why: Text) | promoted | stopped | too_young(made: Moment)
+pub type Obstacle =
+  | missing
+  | damaged(why: Text)
+  | promoted
+  | stopped
+  | over_limit
+  | too_young(made: Moment)
 
-// `cutoff` is the latest time at which a change that's old enough was made.
-pub fn State.obstacle(self, id: ChangeId, made: Moment, cutoff: Moment) -> Obstacle? {
-  claim (result is none) == @allows(id, made, cutoff)
+// `cutoff` is the latest time at which a change that's old enough was made. `is_over` says whether
+// this one is over the deletion limit, which depends on those before it.
+pub fn State.obstacle(
+  self,
+  id: ChangeId,
+  made: Moment,
+  cutoff: Moment,
+  is_over: Bool,
+) -> Obstacle? {
+  claim (result is none) == (@allows(id, made, cutoff) and not is_over)
 
   if @promotion is not none { return :promoted }
   if @stops.any(order => order.forbids(id, made)) { return :stopped }
+  if is_over { return :over_limit }
   if made > cutoff { :too_young(made) } else { none }
 }
 
@@ -107,20 +123,35 @@ pub spec fn State.allows(self, id: ChangeId, made: Moment, cutoff: Moment) -> Bo
   @promotion is none and made <= cutoff and every order in @stops { not order.forbids(id, made) }
 }
 
+// Returns the unapplied changes that are over the deletion limit.
+pub fn State.over_limit(self, found: Summaries) -> Set<ChangeId> {
+  if @limit is some(limit) { limit.over(@applied, found) } else { Set() }
+}
+
+// Returns what the limit needs to know of these changes, which is nothing if there's no limit.
+pub fn State.summaries_of(self, arrived: Arrived) -> Summaries {
+  var summaries = Summaries()
+  if @limit is none { return summaries }
+  for id, change in arrived { summaries[id] = Summary.of(change) }
+  summaries
+}
+
 // Returns the changes that may be applied, once those that they need are.
-pub fn State.usable(self, arrived: Arrived, cutoff: Moment) -> planner.Usable {
+pub fn State.usable(self, arrived: Arrived, cutoff: Moment, over: Set<ChangeId>) -> planner.Usable {
   claim every id: ChangeId {
     result.get(id)
-      == if arrived.get(id) is some(change) and @allows(id, change.made, cutoff) {
-        change.needs
-      } else {
-        none
-      }
+      == if arrived.get(id) is some(change)
+          and @allows(id, change.made, cutoff)
+          and not over.has(id) {
+            change.needs
+          } else {
+            none
+          }
   }
 
   var usable = Map<ChangeId, Point>()
   for id, change in arrived {
-    if @obstacle(id, change.made, cutoff) is none { usable[id] = change.needs }
+    if @obstacle(id, change.made, cutoff, over.has(id)) is none { usable[id] = change.needs }
   }
 
   usable
@@ -175,7 +206,8 @@ pub fn State.advance(edit self, arrived: Arrived, cutoff: Moment) {
     @applied.includes(id) and not (old @applied).includes(id) and @newest == change.made
   }
 
-  target = planner.furthest(@applied, @usable(arrived, cutoff))
+  summaries = @summaries_of(arrived)
+  target = planner.furthest(@applied, @usable(arrived, cutoff, @over_limit(summaries)))
 
   // A stream only moves to a change that's allowed, so after a promotion none moves.
   prove every stream: Stream {
@@ -190,6 +222,7 @@ pub fn State.advance(edit self, arrived: Arrived, cutoff: Moment) {
     @unfinished.append(writes_between(stream, @applied.at(stream), target.at(stream), arrived))
   }
 
+  if edit @limit is some(limit) { limit.advance(@applied, target, summaries) }
   @applied = target
 }
 
@@ -281,6 +314,16 @@ pub fn State.resume(edit self) {
   @check_is_standby()
   if not @stops.is_empty() { @resumes += 1 }
   @stops.clear()
+}
+
+// Another allowance keeps the tallies. With none, the limit is removed and they're forgotten.
+pub fn State.set_limit(edit self, allowance: Allowance?) {
+  @check_is_standby()
+  if allowance is some(wanted) {
+    if edit @limit is some(limit) { limit.allow(wanted) } else { @limit = Limit(wanted) }
+  } else {
+    @limit = none
+  }
 }
 
 // A second promotion changes nothing.

@@ -15,6 +15,7 @@ import json
 import tasks
 import ./backlog { Survey }
 import ./changes { Key, Write }
+import ./limit { Allowance }
 import ./state { Arrived, Promotion, State, StopOrder }
 import ./streams { Point, Stream }
 
@@ -183,6 +184,11 @@ pub fn Store.stop(self, orders: [StopOrder]) -> State {
 }
 
 pub fn Store.resume(self) { _ = @update((edit current) => current.resume()) }
+
+// Like a stop order, this doesn't take the lock on records/.
+pub fn Store.set_limit(self, allowance: Allowance?) -> State {
+  @update((edit current) => current.set_limit(allowance))
+}
 
 // Makes this copy the main one, at the positions that it has. `survey` finds the changes beyond a
 // point. Commits may go on meanwhile, so `describe` is given the very state that's promoted, which

@@ -16,6 +16,7 @@ pub data Hold { stream: Stream, by: ChangeId, obstacle: Obstacle }
 
 pub type Outlook = ready(Arrived) | held(List<Hold>)
 
+// `obstacles` has the files that were missing or damaged.
 type Window { arrived: Arrived = Map(), obstacles: Map<ChangeId, Obstacle> = Map() }
 
 // Returns changes with which the standby can advance, or else what holds each stream.
@@ -49,7 +50,8 @@ pub fn look(
     invariant every id, change in window.arrived { was_read(id, change) }
     invariant every id, _ in window.obstacles { was_unusable(id, current, cutoff) }
 
-    usable = current.usable(window.arrived, cutoff)
+    over = current.over_limit(current.summaries_of(window.arrived))
+    usable = current.usable(window.arrived, cutoff, over)
     var holds = List<Hold>(), unread = List<ChangeId>()
     for at, stream in Stream.all {
       invariant if unread.is_empty() {
@@ -62,8 +64,14 @@ pub fn look(
 
       :blocked(by) =
         planner.step(current.applied, stream, usable) else return :ready(window.arrived)
-      if window.obstacles.get(by) is some(obstacle) {
-        holds.push(Hold { stream, by, obstacle })
+      obstacle = if window.arrived.get(by) is some(change) {
+        current.obstacle(by, change.made, cutoff, over.has(by))
+      } else {
+        window.obstacles.get(by)
+      }
+
+      if obstacle is some(found) {
+        holds.push(Hold { stream, by, obstacle: found })
       } else {
         unread.push_unique(by)
       }
@@ -100,7 +108,8 @@ spec fn is_ruled_out(to: Point, current: State, cutoff: Moment) -> Bool {
   }
 }
 
-// Reads along one stream, until it has read enough or meets an obstacle.
+// Reads along one stream, until it has read enough or meets an obstacle. The limit is judged
+// afterward, on all that has been read.
 fn Window.read_from(
   edit self,
   first: ChangeId,
@@ -116,19 +125,14 @@ fn Window.read_from(
 
   var id = first, left = bytes
   while left > 0 {
-    obstacle: Obstacle? = match files.read(id) {
-      :missing => :missing
-      :damaged(why) => :damaged(why)
+    match files.read(id) {
+      :missing => return @obstacles.put(id, :missing)
+      :damaged(why) => return @obstacles.put(id, :damaged(why))
       :whole(change, size) => {
         left -= max(size, block_bytes)
         @arrived[id] = change
-        current.obstacle(id, change.made, cutoff)
+        if current.obstacle(id, change.made, cutoff, is_over: false) is not none { return }
       }
-    }
-
-    if obstacle is some(found) {
-      @obstacles[id] = found
-      return
     }
 
     id.number += 1

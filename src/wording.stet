@@ -52,6 +52,7 @@ fn obstacle(own: Obstacle, delay: Duration) -> Text {
     :damaged(why) => "damaged ({printf.replace_control_chars(why)})"
     :promoted => "shut out by the promotion"
     :stopped => "held by a stop order"
+    :over_limit => "over the deletion limit"
     :too_young(made) => "not due until {made + delay}"
   }
 }

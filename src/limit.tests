@@ -1,0 +1,164 @@
+// The deletion limit, through the real main.
+import sim
+import server/scenarios { check_all_or_nothing, check_concurrent, power_loss, run_command }
+import ./scene { output_of, record, ship, with_commit_waiting, with_standby }
+
+with scenarios
+
+fn with_limit(allowance: Int, scene: fn()) {
+  with_standby(() => {
+    _ = output_of("limit s --deletes {allowance}")
+    scene()
+  })
+}
+
+// Runs apply, and returns the positions that it reaches, whatever holds it there.
+fn apply(options: Str = "") -> Text {
+  result = run_command("apply s {options}")
+  expect result.stderr == ""
+  result.stdout.lines()[0].trim_prefix("applied ")
+}
+
+// Returns what `status` says last of each unapplied change.
+fn reasons() -> List<Text> {
+  listed = run_command("status s").stdout
+    .lines()
+    .filter(line => line.contains(": made "))
+    .map(line => copy line)
+  listed.map(line => copy line.split_text(", ").last() else panic("a line has a part"))
+}
+
+const over = "over the deletion limit"
+
+test "the limit is printed right after the positions, until it's removed" {
+  with_standby(() => {
+    _ = output_of("stop s --before claims-1")
+    positions = "standby, 3600s behind\napplied policies-0 claims-0 payments-0\n"
+    limited = "{positions}deletion limit 100 an hour\nstop before claims-1\n"
+    expect output_of("limit s --deletes 100") == limited
+    power_loss()
+    expect output_of("status s") == limited and output_of("stop s --before claims-1") == limited
+    for _ in 0..2 {
+      expect output_of("limit s --off") == "{positions}stop before claims-1\n"
+    }
+
+    _ = output_of("limit s --deletes {Int.max_value()}")
+    expect output_of("promote s").lines()[2] == "deletion limit {Int.max_value()} an hour"
+  })
+}
+
+test "limit takes exactly one option" {
+  options = each(
+    "",
+    "--deletes 1 --off",
+    "--deletes 1 --deletes 2",
+    "--off --off",
+    "--deletes -1",
+    "--deletes x",
+  )
+  with_limit(7, () => {
+    expect run_command("limit s {options}").exit_code == 2
+    expect output_of("status s").ends_with("deletion limit 7 an hour\n")
+  })
+}
+
+test "each entry is a deletion, and a change that's over holds all that follows it or needs it" {
+  with_limit(2, () => {
+    ship("claims-1", put: `"C-1":1`)
+    ship("claims-2", delete: `"C-1","C-1","C-9"`)
+    ship("claims-3")
+    ship("policies-1", delete: `"P-1","P-2"`)
+    ship("payments-1", needs: `"claims":2`)
+    _ = output_of("resume s")
+    expect apply(each("", "--delay 0s")) == "policies-1 claims-1 payments-0"
+    expect record("claims/C-1") == "1\n"
+      and reasons() == [over, "behind claims-2", "needs claims-2"]
+  })
+}
+
+test "a tally outlasts a restart, a prune and another limit, but not --off" {
+  with_limit(1, () => {
+    ship("claims-1", delete: `"C-1"`)
+    _ = apply()
+    _ = output_of("prune s")
+    power_loss()
+    ship("claims-2", at: "07:59", delete: `"C-2"`)
+    ship("claims-3", at: "07:59", delete: `"C-3"`)
+    expect apply() == "policies-0 claims-1 payments-0"
+    _ = output_of("limit s --deletes 2")
+    expect apply() == "policies-0 claims-2 payments-0"
+    _ = output_of("limit s --off")
+    _ = output_of("limit s --deletes 1")
+    expect apply() == "policies-0 claims-3 payments-0"
+  })
+}
+
+test "what was applied with no limit doesn't count" {
+  with_standby(() => {
+    ship("claims-1", delete: `"C-1"`)
+    _ = apply()
+    _ = output_of("limit s --deletes 1")
+    ship("claims-2", delete: `"C-2"`)
+    expect apply() == "policies-0 claims-2 payments-0"
+  })
+}
+
+test "the reason yields to a stop order, but shows before a change is due, and beyond a gap" {
+  with_limit(1, () => {
+    ship("claims-2", delete: `"C-1"`)
+    scenarios.write_file("s/inbox/claims-3.json", "")
+    ship("claims-5", at: "07:30", needs: `"claims":4`, delete: `"C-2"`)
+    ship("policies-1", at: "23:00", delete: `"P-1","P-2"`)
+    expect reasons() == [over, "behind claims-1", over]
+    expect run_command("apply s").stdout.contains("policies-1, which is {over}\n")
+    _ = output_of("stop s --before policies-1")
+    expect reasons() == ["held by a stop order", "behind claims-1", over]
+  })
+}
+
+test "whatever fails, a limit that was accepted lasts" {
+  command = each("limit s --deletes 5", "limit s --off")
+  with_limit(7, () => check_all_or_nothing(command, reads: ["status s"]))
+}
+
+test "whatever interrupts a commit, each of its deletions counts just once" {
+  with_limit(2, () => {
+    ship("claims-1", delete: `"C-1"`)
+    _ = simulate(() => run_command("apply s"))
+    _ = output_of("prune s")
+    power_loss()
+    for number in 2..=3 { ship("claims-{number}", delete: `"C-2"`) }
+    expect apply() == "policies-0 claims-2 payments-0"
+  })
+}
+
+test "a limit that races a commit is obeyed, unless the positions that it prints are past it" {
+  run_as_written()  // Other tests damage the inputs of these commands.
+  operation = each(1..=120)
+  with_commit_waiting(() => {
+    (_, limit) = sim.pause_at_file_operation(
+      operation,
+      1s,
+      () => run_command("apply s"),
+      _ => output_of("limit s --deletes 0"),
+    )
+
+    if operation == 120 { expect limit is none }  // So no operation was left out.
+    printed = limit else return
+    expect printed.lines()[1] == "applied {apply()}"
+    expect (record("policies/P-2") is none) == printed.contains("policies-2")
+  })
+}
+
+test "a limit doesn't wait for a reader, and a commit that does obeys it" {
+  with_commit_waiting(() => {
+    applier = scene.start_behind_reader("apply s", () => _ = output_of("limit s --deletes 0"))
+    expect applier.wait_for_exit(1s) is not none and record("policies/P-2") is not none
+  })
+}
+
+test "neither a limit nor a stop order is lost when they come at once" {
+  with_standby(() => {
+    check_concurrent("limit s --deletes 1", "stop s --before claims-1", reads: ["status s"])
+  })
+}
