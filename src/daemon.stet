@@ -42,12 +42,12 @@ pub fn run(standby: Store) {
       }
     }
 
-    damage = outcome.holds.filter(hold => hold.obstacle is :damaged(_))
+    alarms = outcome.holds.filter(hold => hold.obstacle is :damaged(_) | :over_limit)
     log_news(
       edit logged,
       warnings
         + ["applied {outcome.applied}"]
-        + damage.map(hold => wording.hold(hold, outcome.delay)),
+        + alarms.map(hold => wording.hold(hold, outcome.delay)),
     )
     wait_for_news(edit watch, time_to_next_due(outcome))
   }

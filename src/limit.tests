@@ -1,6 +1,9 @@
 // The deletion limit, through the real main.
 import sim
-import server/scenarios { check_all_or_nothing, check_concurrent, power_loss, run_command }
+import server/scenarios {
+  check_all_or_nothing, check_concurrent, power_loss, run_command, becomes_true, start_command,
+  wait, write_file,
+}
 import ./scene { output_of, record, ship, with_commit_waiting, with_standby }
 
 with scenarios
@@ -106,7 +109,7 @@ test "what was applied with no limit doesn't count" {
 test "the reason yields to a stop order, but shows before a change is due, and beyond a gap" {
   with_limit(1, () => {
     ship("claims-2", delete: `"C-1"`)
-    scenarios.write_file("s/inbox/claims-3.json", "")
+    write_file("s/inbox/claims-3.json", "")
     ship("claims-5", at: "07:30", needs: `"claims":4`, delete: `"C-2"`)
     ship("policies-1", at: "23:00", delete: `"P-1","P-2"`)
     expect reasons() == [over, "behind claims-1", over]
@@ -153,12 +156,53 @@ test "a limit that races a commit is obeyed, unless the positions that it prints
 test "a limit doesn't wait for a reader, and a commit that does obeys it" {
   with_commit_waiting(() => {
     applier = scene.start_behind_reader("apply s", () => _ = output_of("limit s --deletes 0"))
-    expect applier.wait_for_exit(1s) is not none and record("policies/P-2") is not none
+    expect applier.wait_for_exit(1s) == 4 and record("policies/P-2") is not none
   })
 }
 
 test "neither a limit nor a stop order is lost when they come at once" {
   with_standby(() => {
     check_concurrent("limit s --deletes 1", "stop s --before claims-1", reads: ["status s"])
+  })
+}
+
+test "apply and status exit with 4 when they give the reason, but a damaged file comes first" {
+  with_limit(0, () => {
+    ship("claims-2", delete: `"C-1"`)
+    expect run_command("status s").exit_code == 4 and run_command("apply s").exit_code == 0
+    ship("claims-1")
+    expect run_command("apply s").exit_code == 4
+    write_file("s/inbox/payments-1.json", "")
+    expect run_command("status s").exit_code == 4 and run_command("apply s").exit_code == 3
+    _ = output_of("stop s --before claims-2")
+    expect run_command("status s").exit_code == 0
+  })
+}
+
+test "promote lists the reason and exits with 0, and then it yields to the promotion" {
+  with_limit(0, () => {
+    ship("claims-1", delete: `"C-1"`)
+    expect output_of("promote s").ends_with("deletes 1, {over}\n")
+    expect output_of("status s").ends_with("deletes 1, shut out by the promotion\n")
+  })
+}
+
+test "run logs a held change once, keeps going, and notices a new limit" {
+  option = each("--deletes 2", "--off")
+  with_limit(1, () => {
+    process = start_command("run s")
+    for number in 1..=2 {
+      ship("claims-{number}", put: "\"C-0\":{number}", delete: `"C-1"`)
+    }
+
+    wait(22s)
+    ship("policies-1", put: `"P-1":1`)
+    expect becomes_true(1s, () => record("policies/P-1") == "1\n")
+    wait(12s)
+    expect process.stderr().count("claims: waiting for claims-2, which is {over}\n") == 1
+    expect record("claims/C-0") == "1\n"
+
+    _ = output_of("limit s {option}")
+    expect becomes_true(1s, () => record("claims/C-0") == "2\n")
   })
 }

@@ -100,9 +100,9 @@ claim before State.resume(_) {
 
 // A promotion's list is worded for the very state that's promoted, whatever commits came before it.
 claim before State.promote(current, promotion) {
-  last wording.unapplied(_, described, _) returned lines
+  last wording.unapplied(_, described, _) returned listing
     and identical(described, current)
-    and promotion.unapplied == lines
+    and promotion.unapplied == listing.lines
 }
 
 // A file is only pruned once a power loss can't take the positions back before it.
@@ -130,12 +130,16 @@ claim never uses Store.finish except [Store.commit, Store.try_lock_and_recover]
 claim never uses io.Folder.read except [Inbox.read]
 claim never uses changes.parse except [Inbox.read]
 
-// Returns 3 if a damaged file is in the way, since waiting won't mend that.
+// Waiting won't get past a damaged file or the deletion limit, so each has an exit code.
+const damaged_code = 3
+const over_limit_code = 4
+
 fn apply(standby: Store, options: Apply) -> u8 {
   outcome = applier.catch_up(standby, options.delay)
   Console.print("applied {outcome.applied}")
   for hold in outcome.holds { Console.print(wording.hold(hold, outcome.delay)) }
-  if outcome.holds.any(hold => hold.obstacle is :damaged(_)) { 3 } else { 0 }
+  if outcome.holds.any(hold => hold.obstacle is :damaged(_)) { return damaged_code }
+  if outcome.holds.any(hold => hold.obstacle is :over_limit) { over_limit_code } else { 0 }
 }
 
 fn Stop.orders(self) -> List<StopOrder> {
@@ -154,7 +158,7 @@ fn print_state(current: State) {
 }
 
 // This takes no lock and writes nothing, so it works beside a busy applier and on a full disk.
-fn status(standby: Store) {
+fn status(standby: Store) -> u8 {
   current = standby.load()
   print_state(current)
   if not current.unfinished.is_empty() {
@@ -162,7 +166,9 @@ fn status(standby: Store) {
   }
 
   survey = Inbox.open(standby.inbox_folder()).survey(current.applied)
-  for line in wording.unapplied(survey, current, Clock.now()) { Console.print(line) }
+  listing = wording.unapplied(survey, current, Clock.now())
+  for line in listing.lines { Console.print(line) }
+  if listing.has_over_limit { over_limit_code } else { 0 }
 }
 
 fn promote(standby: Store) {
@@ -170,7 +176,7 @@ fn promote(standby: Store) {
     applied => Inbox.open(standby.inbox_folder()).survey(applied),
     (survey, current) => {
       now = Clock.now()
-      Promotion { at: now, unapplied: wording.unapplied(survey, current, now) }
+      Promotion { at: now, unapplied: wording.unapplied(survey, current, now).lines }
     },
   )
 
@@ -216,7 +222,7 @@ fn perform(command: Command) -> u8 {
     :init(dir, options) => Store(dir.path()).create(options.delay)
     :apply(dir, options) => return until_signal(() => apply(Store(dir.path()), options))
     :run(dir) => until_signal(() => daemon.run(Store(dir.path())))
-    :status(dir) => status(Store(dir.path()))
+    :status(dir) => return status(Store(dir.path()))
     :export(dir) => io.with_stdout(add => Store(dir.path()).export(add))
     :stop(dir, options) => print_state(Store(dir.path()).stop(options.orders()))
     :resume(dir) => Store(dir.path()).resume()

@@ -16,15 +16,22 @@ pub fn hold(held: Hold, delay: Duration) -> Text {
   "{held.stream}: waiting for {held.by}, which is {obstacle(held.obstacle, delay)}"
 }
 
+// `has_over_limit` says whether any line gives the deletion limit as its reason.
+pub data Listing { lines: List<Text>, has_over_limit: Bool }
+
 // Returns a line for each unapplied change, each gap and each stray file.
-pub fn unapplied(survey: Survey, current: State, now: Moment) -> List<Text> {
+pub fn unapplied(survey: Survey, current: State, now: Moment) -> Listing {
   claim every listed in backlog.entries(survey.found, current, now - current.delay) {
-    result.has(entry(listed, current.delay))
+    result.lines.has(entry(listed, current.delay))
   }
 
   entries = backlog.entries(survey.found, current, now - current.delay)
-  entries.map(listed => entry(listed, current.delay))
+  lines = entries.map(listed => entry(listed, current.delay))
     + survey.strays.map(name => "{printf.replace_control_chars(name)}: not a change file's name")
+  Listing {
+    lines,
+    has_over_limit: entries.any(listed => listed.verdict is :waiting(_, :obstacle(:over_limit))),
+  }
 }
 
 fn entry(listed: Entry, delay: Duration) -> Text {
