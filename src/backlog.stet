@@ -12,7 +12,10 @@ pub data Survey { found: Map<ChangeId, Found> = Map(), strays: List<Text> = [] }
 pub type Reason = ready | obstacle(Obstacle) | needs(ChangeId) | behind(ChangeId)
 
 // A gap runs from its entry's change to `last`.
-pub type Verdict = waiting(Summary, Reason) | damaged(why: Text) | gap(last: Number)
+pub type Verdict =
+  | waiting(Summary, Reason, is_approved: Bool)
+  | damaged(why: Text)
+  | gap(last: Number)
 
 pub data Entry { id: ChangeId, verdict: Verdict }
 
@@ -58,7 +61,7 @@ pub fn entries(found: Map<ChangeId, Found>, current: State, cutoff: Moment) -> L
     verdict: Verdict = match file {
       :whole(summary) => {
         obstacle = current.obstacle(id, summary.made, cutoff, over.has(id))
-        :waiting(summary, reason(id, summary, reach, obstacle))
+        :waiting(summary, reason(id, summary, reach, obstacle), current.is_approved(id, summary))
       }
       :damaged(why) => :damaged(why)
     }

@@ -1,5 +1,6 @@
 // The format of a change file.
 import json { Json }
+import sha256 { Sha256 }
 import ./streams { ChangeId, Number, Point, Stream }
 
 const key_characters =
@@ -23,8 +24,11 @@ pub Write is Json
 // `made` is when the main copy made the change.
 pub data Change { made: Moment, needs: Point, writes: List<Write> }
 
+// Stands for a `delete` list of any length.
+pub type Digest = [u8; 32]
+
 // A change without its records, so that a large backlog fits in memory.
-pub data Summary { made: Moment, needs: Point, puts: Size, deletes: Size }
+pub data Summary { made: Moment, needs: Point, puts: Size, deletes: Size, digest: Digest }
 
 pub fn Summary.of(change: Change) -> Summary {
   Summary {
@@ -32,7 +36,21 @@ pub fn Summary.of(change: Change) -> Summary {
     needs: change.needs,
     puts: change.writes.count(write => write.value is not none),
     deletes: change.writes.count(write => write.value is none),
+    digest: digest_of(change),
   }
+}
+
+// No key has a comma, so two lists that differ are never spelled alike.
+fn digest_of(change: Change) -> Digest {
+  var hash = Sha256()
+  for write in change.writes {
+    if write.value is none {
+      hash.add(write.key)
+      hash.add(",")
+    }
+  }
+
+  hash.digest()
 }
 
 pub type Summaries = Map<ChangeId, Summary>

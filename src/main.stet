@@ -6,6 +6,7 @@ import file_changes
 import io
 import sockets
 import ./applier
+import ./approver
 import ./changes
 import ./daemon
 import ./inbox { Inbox }
@@ -17,16 +18,17 @@ import ./wording
 
 // Keeps a copy of policies, claims and payments a set time behind the main one.
 type Command =
-  | init(dir: cli.File, Init)    // make an empty standby
+  | init(dir: cli.File, Init)  // make an empty standby
   | apply(dir: cli.File, Apply)  // apply all that may be applied now
-  | run(dir: cli.File)           // keep applying changes as they come due
-  | status(dir: cli.File)        // show the positions, and why each change is waiting
-  | export(dir: cli.File)        // print the positions and the records, all from one commit
-  | stop(dir: cli.File, Stop)    // order a stop, which with no option is where the standby is now
-  | resume(dir: cli.File)        // lift every stop order
+  | run(dir: cli.File)  // keep applying changes as they come due
+  | status(dir: cli.File)  // show the positions, and why each change is waiting
+  | export(dir: cli.File)  // print the positions and the records, all from one commit
+  | stop(dir: cli.File, Stop)  // order a stop, which with no option is where the standby is now
+  | resume(dir: cli.File)  // lift every stop order
   | limit(dir: cli.File, Limit)  // set or remove the limit on deletions
-  | promote(dir: cli.File)       // make this copy the main one, and list the unapplied changes
-  | prune(dir: cli.File)         // remove the inbox's files that have been applied
+  | approve(dir: cli.File, change: ChangeId)  // approve a stream's deletions up to a change
+  | promote(dir: cli.File)  // make this copy the main one, and list the unapplied changes
+  | prune(dir: cli.File)  // remove the inbox's files that have been applied
 
 data Init {
   delay: Delay = 1h,  // how old a change has to be
@@ -43,7 +45,7 @@ data Stop {
 
 data Limit {
   deletes: Allowance?,  // hold a stream that deletes more than this in an hour
-  off: Bool,            // remove the limit, and forget the tallies
+  off: Bool,            // remove the limit, and forget the tallies and approvals
 } where off == (deletes is none), "give exactly one of --deletes and --off"
 
 type Delay = Duration
@@ -171,6 +173,11 @@ fn status(standby: Store) -> u8 {
   if listing.has_over_limit { over_limit_code } else { 0 }
 }
 
+fn approve(standby: Store, last: ChangeId) {
+  deletes = approver.approve(standby, last)
+  Console.print("approved through {last}, deletes {deletes}")
+}
+
 fn promote(standby: Store) {
   promoted = standby.promote(
     applied => Inbox.open(standby.inbox_folder()).survey(applied),
@@ -227,6 +234,7 @@ fn perform(command: Command) -> u8 {
     :stop(dir, options) => print_state(Store(dir.path()).stop(options.orders()))
     :resume(dir) => Store(dir.path()).resume()
     :limit(dir, options) => print_state(Store(dir.path()).set_limit(options.deletes))
+    :approve(dir, last) => approve(Store(dir.path()), last)
     :promote(dir) => promote(Store(dir.path()))
     :prune(dir) => prune(Store(dir.path()))
   }

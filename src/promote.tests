@@ -53,6 +53,7 @@ test "neither a restart, a late file nor a command gets past a promotion" {
     "stop s --before claims-5",
     "limit s --deletes 1",
     "limit s --off",
+    "approve s policies-2",
   )
   with_commit_waiting(() => {
     first = output_of("promote s")

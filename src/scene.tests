@@ -78,3 +78,26 @@ pub fn start_behind_reader(command: Str, meanwhile: fn()) -> HostProcess {
     process
   })
 }
+
+pub fn with_limit(allowance: Int, scene: fn()) {
+  with_standby(() => {
+    _ = output_of("limit s --deletes {allowance}")
+    scene()
+  })
+}
+
+// Runs apply, and returns the positions that it reaches, whatever holds it there.
+pub fn reached(options: Str = "") -> Text {
+  result = run_command("apply s {options}")
+  expect result.stderr == ""
+  result.stdout.lines()[0].trim_prefix("applied ")
+}
+
+// Returns what `status` says last of each unapplied change.
+pub fn reasons() -> List<Text> {
+  listed = run_command("status s").stdout
+    .lines()
+    .filter(line => line.contains(": made "))
+    .map(line => copy line)
+  listed.map(line => copy line.split_text(", ").last() else panic("a line has a part"))
+}

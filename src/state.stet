@@ -128,6 +128,10 @@ pub fn State.over_limit(self, found: Summaries) -> Set<ChangeId> {
   if @limit is some(limit) { limit.over(@applied, found) } else { Set() }
 }
 
+pub fn State.is_approved(self, id: ChangeId, change: Summary) -> Bool {
+  @limit is some(limit) and limit.is_approved(id, change)
+}
+
 // Returns what the limit needs to know of these changes, which is nothing if there's no limit.
 pub fn State.summaries_of(self, arrived: Arrived) -> Summaries {
   var summaries = Summaries()
@@ -258,13 +262,16 @@ fn State.newest_at(self, target: Point, arrived: Arrived) -> Moment? {
 // Notes that the record files have the last commit's writes.
 pub fn State.finish(edit self) { @unfinished.clear() }
 
-pub type Refusal = too_late(StopOrder) | promoted
+pub type Refusal = too_late(StopOrder) | promoted | no_limit | already_applied(ChangeId)
 
 pub Refusal is Shown {
   fn text(self) -> LogLine {
     match self {
       :too_late(order) => "the order to {order} is too late, so no order was saved. With no option, stop holds the standby here"
       :promoted => "this copy has been promoted, and is no longer a standby"
+      :no_limit => "there's no deletion limit, so nothing needs approval"
+      :already_applied(id) =>
+        "{id.stream}-{id.number} has been applied already, so nothing was approved"
     }
   }
 }
@@ -316,7 +323,7 @@ pub fn State.resume(edit self) {
   @stops.clear()
 }
 
-// Another allowance keeps the tallies. With none, the limit is removed and they're forgotten.
+// Another allowance keeps the tallies and the approvals. None removes the limit, and forgets them.
 pub fn State.set_limit(edit self, allowance: Allowance?) {
   @check_is_standby()
   if allowance is some(wanted) {
@@ -324,6 +331,18 @@ pub fn State.set_limit(edit self, allowance: Allowance?) {
   } else {
     @limit = none
   }
+}
+
+pub fn State.check_can_approve(self, last: ChangeId) {
+  @check_is_standby()
+  if @limit is none { fail Refusal.no_limit }
+  if @applied.includes(last) { fail Refusal.already_applied(last) }
+}
+
+// `found` has the changes up to `last`, and may include some that have been applied since.
+pub fn State.approve(edit self, last: ChangeId, found: Summaries) {
+  @check_can_approve(last)
+  if edit @limit is some(limit) { limit.approve(@applied, found) }
 }
 
 // A second promotion changes nothing.

@@ -14,10 +14,10 @@ import io
 import json
 import tasks
 import ./backlog { Survey }
-import ./changes { Key, Write }
+import ./changes { Key, Summaries, Write }
 import ./limit { Allowance }
 import ./state { Arrived, Promotion, State, StopOrder }
-import ./streams { Point, Stream }
+import ./streams { ChangeId, Point, Stream }
 
 // Positions and resumes are counted from 0, so only damage can put one this high, where counting on
 // could overflow.
@@ -185,9 +185,13 @@ pub fn Store.stop(self, orders: [StopOrder]) -> State {
 
 pub fn Store.resume(self) { _ = @update((edit current) => current.resume()) }
 
-// Like a stop order, this doesn't take the lock on records/.
+// Like a stop order, neither this nor an approval takes the lock on records/.
 pub fn Store.set_limit(self, allowance: Allowance?) -> State {
   @update((edit current) => current.set_limit(allowance))
+}
+
+pub fn Store.approve(self, last: ChangeId, found: Summaries) -> State {
+  @update((edit current) => current.approve(last, found))
 }
 
 // Makes this copy the main one, at the positions that it has. `survey` finds the changes beyond a

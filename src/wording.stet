@@ -30,14 +30,17 @@ pub fn unapplied(survey: Survey, current: State, now: Moment) -> Listing {
     + survey.strays.map(name => "{printf.replace_control_chars(name)}: not a change file's name")
   Listing {
     lines,
-    has_over_limit: entries.any(listed => listed.verdict is :waiting(_, :obstacle(:over_limit))),
+    has_over_limit: entries.any(listed => listed.verdict is :waiting(_, :obstacle(:over_limit), _)),
   }
 }
 
 fn entry(listed: Entry, delay: Duration) -> Text {
   id = listed.id
   match listed.verdict {
-    :waiting(summary, why) => "{id}: made {summary.made}, puts {summary.puts}, deletes {summary.deletes}, {reason(why, delay)}"
+    :waiting(summary, why, is_approved) => {
+      mark = if is_approved { " (approved)" } else { "" }
+      "{id}: made {summary.made}, puts {summary.puts}, deletes {summary.deletes}{mark}, {reason(why, delay)}"
+    }
     :damaged(why) => "{id}: {obstacle(:damaged(why), delay)}"
     :gap(last) if last == id.number => "{id}: missing"
     :gap(last) => "{id} to {id.stream}-{last}: missing"
@@ -53,7 +56,7 @@ fn reason(why: Reason, delay: Duration) -> Text {
   }
 }
 
-fn obstacle(own: Obstacle, delay: Duration) -> Text {
+pub fn obstacle(own: Obstacle, delay: Duration) -> Text {
   match own {
     :missing => "missing"
     :damaged(why) => "damaged ({printf.replace_control_chars(why)})"
