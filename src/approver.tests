@@ -188,3 +188,93 @@ test "deletions that a commit has read never arrive on the approval of others" {
       and (record("claims/C-2") is none) == (approval is not none)
   })
 }
+
+// Puts a change in the inbox, with any date.
+fn land(name: Str, time: Str, rest: Str) {
+  (stream, number) = name.cut('-')
+  write_file(
+    "s/inbox/{name}.json",
+    "\{\"stream\": \"{stream}\", \"number\": {number else ""}, \"time\": \"{time}:00Z\", {rest}}\n",
+  )
+}
+
+// Runs a command that has to exit with 4, and returns what it prints.
+fn alarm_of(command: Str) -> Text {
+  result = run_command(command)
+  expect (result.exit_code, result.stderr) == (4, "")
+  result.stdout
+}
+
+test "a standby from before the limit is limited, held, pruned and approved" {
+  scene.on_empty_machine(() => {
+    write_file(
+      "s/state.json",
+      `{"delay":3600000,"applied":{"policies":1,"claims":1,"payments":1},`
+        + `"newest":"2026-05-04T09:02:00.000Z","stops":[],"resumes":0,"unfinished":[]}`,
+    )
+    write_file("s/records/policies/P-1.json", `{"holder":"Ada"}`)
+    write_file("s/records/claims/C-1.json", `{"cents":100}`)
+    write_file("s/records/claims/C-2.json", `{"cents":200}`)
+    write_file("s/records/claims/C-3.json", `{"cents":300}`)
+    write_file("s/records/claims/C-4.json", `{"cents":400}`)
+    write_file("s/records/payments/Y-1.json", `{"cents":100}`)
+    land("claims-2", "2026-05-04T09:10", `"needs": {}, "delete": ["C-1"]`)
+    land("claims-3", "2026-05-04T09:20", `"needs": {}, "delete": ["C-2"]`)
+    land("claims-4", "2026-05-04T10:10", `"needs": {}, "delete": ["C-3"]`)
+    land("claims-5", "2026-05-04T10:15", `"needs": {}, "delete": ["C-4"]`)
+    land("claims-6", "2026-05-04T10:16", `"needs": {}, "put": {"C-6": {"cents": 600}}`)
+    land("policies-2", "2026-05-04T10:15", `"needs": {}, "delete": ["P-1", "P-9"]`)
+    land("payments-2", "2026-05-04T10:17", `"needs": {"claims": 5}, "put": {"Y-2": {"cents": 200}}`)
+    expect output_of("limit s --deletes 2") == """
+      standby, 3600s behind
+      applied policies-1 claims-1 payments-1
+      deletion limit 2 an hour
+
+      """
+
+    expect alarm_of("apply s") == """
+      applied policies-2 claims-4 payments-1
+      policies: waiting for policies-3, which is missing
+      claims: waiting for claims-5, which is over the deletion limit
+      payments: waiting for claims-5, which is over the deletion limit
+
+      """
+
+    expect output_of("prune s") == "removed 4 files\n"
+
+    expect output_of("approve s claims-6") == "approved through claims-6, deletes 1\n"
+
+    land("claims-5", "2026-05-04T10:15", `"needs": {}, "delete": ["C-9"]`)
+    expect alarm_of("apply s --delay 0s") == """
+      applied policies-2 claims-4 payments-1
+      policies: waiting for policies-3, which is missing
+      claims: waiting for claims-5, which is over the deletion limit
+      payments: waiting for claims-5, which is over the deletion limit
+
+      """
+
+    land("claims-5", "2026-05-04T10:15", `"needs": {}, "delete": ["C-4", "C-8", "C-9"]`)
+    expect output_of("approve s claims-5") == "approved through claims-5, deletes 3\n"
+
+    land("claims-7", "2026-05-04T10:20", `"needs": {}, "delete": ["C-6"]`)
+    land("claims-8", "2026-05-04T08:00", `"needs": {}, "delete": ["C-7"]`)
+    land("claims-10", "2026-05-04T11:20", `"needs": {}, "delete": ["C-10", "C-11"]`)
+    expect_refusal("claims-10", "claims-9.json is missing, so nothing was approved")
+
+    land("policies-3", "2099-01-01T00:00", `"needs": {}, "delete": ["P-2", "P-3", "P-4"]`)
+    expect alarm_of("status s") == """
+      standby, 3600s behind
+      applied policies-2 claims-4 payments-1
+      deletion limit 2 an hour
+      policies-3: made 2099-01-01T00:00:00.000Z, puts 0, deletes 3, over the deletion limit
+      claims-5: made 2026-05-04T10:15:00.000Z, puts 0, deletes 3 (approved), ready
+      claims-6: made 2026-05-04T10:16:00.000Z, puts 1, deletes 0, ready
+      claims-7: made 2026-05-04T10:20:00.000Z, puts 0, deletes 1, ready
+      claims-8: made 2026-05-04T08:00:00.000Z, puts 0, deletes 1, over the deletion limit
+      claims-9: missing
+      claims-10: made 2026-05-04T11:20:00.000Z, puts 0, deletes 2, behind claims-8
+      payments-2: made 2026-05-04T10:17:00.000Z, puts 1, deletes 0, ready
+
+      """
+  })
+}

@@ -1,5 +1,6 @@
 // Compares the real main with a slow model of the spec, which tries every point. Streams are
-// numbered 0 to 2 here, times are whole hours of the day, and delays are whole hours too.
+// numbered 0 to 2 here, changes are made on the hour or the half hour, and all other times and
+// delays are whole hours.
 import server/scenarios {
   move_clock, power_loss, read_file, run_command, start_command, wait, write_file,
 }
@@ -17,12 +18,15 @@ type Need = Int where 0 <= it <= last_number
 type Hour = Int where 6 <= it <= 10
 type Delay = Int where 0 <= it <= 2
 
+type Allowance = Int where 0 <= it <= 4
+
 type Edit = leave | put | delete
 
 data File {
   stream: StreamIndex,
   number: Number,
   hour: Hour,
+  is_half_past: Bool,
   needs: List<(StreamIndex, Need)>,
   edits: [Edit; 3],  // There's one for each key.
 }
@@ -35,6 +39,12 @@ fn File.need(self, stream: Int) -> Int {
 fn File.keys_to(self, wanted: Edit) -> List<Text> {
   [0, 1, 2].filter(key => @edits[key] == wanted).map(key => copy keys[key])
 }
+
+fn File.minute(self) -> Int {
+  if @is_half_past { 30 } else { 0 }
+}
+
+fn File.minute_of_day(self) -> Int { @hour * 60 + @minute() }
 
 // A file that replaces another mostly has a different value.
 fn File.value(self) -> Text { "{@number}{@hour}" }
@@ -51,6 +61,11 @@ type Step =
   | stop_before(first: (StreamIndex, Number), more: List<(StreamIndex, Number)>)
   | stop_at(first: Hour, more: List<Hour>)
   | resume
+  | limit(Allowance)
+  | limit_off
+  | approve(StreamIndex, Number)
+  | approve_next(StreamIndex)
+  | replace_next(File)
   | prune
   | pass_an_hour
   | restart
@@ -65,16 +80,53 @@ type Model {
   stops_before: List<(Int, Int)> = [],
   stops_at: List<Int> = [],
   listed_stops: List<Text> = [],
+  limit: Int? = none,
+  counted: List<File> = [],  // These are all the applied changes that count, however old.
+  approvals: Map<(Int, Int), List<Text>> = Map(),
   promotion: Text? = none,  // This is all that the first `promote` printed.
 }
 
 fn Model.whole_file(self, stream: Int, number: Int) -> File? { try @inbox.get((stream, number)) }
 
+fn Model.is_due(self, file: File, delay: Int) -> Bool {
+  file.minute_of_day() + delay * 60 <= @hour * 60
+}
+
+fn Model.is_approved(self, file: File) -> Bool {
+  @approvals.get((file.stream, file.number)) == file.keys_to(:delete)
+}
+
+fn Model.counts(self, file: File) -> Bool {
+  @limit is not none and not file.keys_to(:delete).is_empty() and not @is_approved(file)
+}
+
+fn Model.is_over(self, file: File) -> Bool {
+  limit = @limit else return false
+  if not @counts(file) { return false }
+  var counting = @counted.filter(other => other.stream == file.stream)
+  for number in @positions[file.stream] + 1..=file.number {
+    if @whole_file(file.stream, number) is some(other) and @counts(other) { counting.push(other) }
+  }
+
+  var tally = 0
+  for at, other in counting {
+    if latest_of(counting) - latest_of(counting[..at + 1]) < 60 {
+      tally += other.keys_to(:delete).size
+    }
+  }
+
+  tally > limit
+}
+
+fn latest_of(files: [File]) -> Int {
+  files.map(file => file.minute_of_day()).max() else panic("there's a file")
+}
+
 fn Model.can_reach(self, point: [Int; 3], delay: Int) -> Bool {
   for stream in 0..3 {
     for number in @positions[stream] + 1..=point[stream] {
       file = @whole_file(stream, number) else return false
-      if @promotion is not none or file.hour + delay > @hour { return false }
+      if @promotion is not none or not @is_due(file, delay) or @is_over(file) { return false }
       if @stops_before.has((stream, number)) { return false }
       if @stops_at.any(hour => file.hour >= hour) { return false }
       for other in 0..3 {
@@ -108,6 +160,7 @@ fn Model.advance(edit self, delay: Int) {
       for key in file.keys_to(:put) { @records["{names[stream]}/{key}"] = "{file.value()}\n" }
       for key in file.keys_to(:delete) { _ = @records.swap_remove("{names[stream]}/{key}") }
       @applied.push(file)
+      if @counts(file) { @counted.push(file) }
     }
   }
 
@@ -118,7 +171,7 @@ fn Model.land(edit self, file: File) {
   @inbox[(file.stream, file.number)] = some(file)
   ship(
     "{names[file.stream]}-{file.number}",
-    at: "{file.hour.zero_pad(2)}:00",
+    at: "{file.hour.zero_pad(2)}:{file.minute().zero_pad(2)}",
     needs: [0, 1, 2].map(stream => "\"{names[stream]}\":{file.need(stream)}").join(","),
     put: file.keys_to(:put).map(key => "\"{key}\":{file.value()}").join(","),
     delete: file.keys_to(:delete).map(key => "\"{key}\"").join(","),
@@ -154,7 +207,12 @@ fn Model.apply(edit self, options: Str, delay: Int) {
   lines = lines_of(result.stdout)
   expect lines.size == 4 and lines[0] == @positions_line()
   for stream in 0..3 { expect @possible_holds(stream, delay).has(lines[stream + 1]) }
-  expect result.exit_code == if lines.any(line => line.ends_with("damaged")) { 3 } else { 0 }
+  expect result.exit_code
+    == if lines.any(line => line.ends_with("damaged")) { 3 } else { alarm_code(lines) }
+}
+
+fn alarm_code(lines: [Text]) -> Int {
+  if lines.any(line => line.ends_with("over the deletion limit")) { 4 } else { 0 }
 }
 
 fn Model.run_briefly(edit self) {
@@ -199,7 +257,9 @@ fn Model.stop_at(edit self, hours: [Int]) {
   if @stop(orders) { @stops_at.extend(hours) }
 }
 
-fn time_of(hour: Int) -> Text { "2027-03-01T{hour.zero_pad(2)}:00:00.000Z" }
+fn time_of(hour: Int, minute: Int = 0) -> Text {
+  "2027-03-01T{hour.zero_pad(2)}:{minute.zero_pad(2)}:00.000Z"
+}
 
 fn stops_in(output: Str) -> List<Text> {
   output.lines().filter(line => line.starts_with("stop ")).map(line => copy line)
@@ -211,6 +271,42 @@ fn Model.resume(edit self) {
   @stops_before.clear()
   @stops_at.clear()
   @listed_stops.clear()
+}
+
+fn Model.set_limit(edit self, limit: Int?) {
+  option: Text = if limit is some(deletes) { "--deletes {deletes}" } else { "--off" }
+  result = @ask_standby("limit s {option}") else return
+  @limit = limit
+  if limit is none {
+    @counted.clear()
+    @approvals.clear()
+  }
+
+  expect result.exit_code == 0 and lines_of(result.stdout)[1..] == @state_lines()
+}
+
+fn Model.approve(edit self, stream: Int, last: Int) {
+  result = @ask_standby("approve s {names[stream]}-{last}") else return
+  if @limit is none or last <= @positions[stream] {
+    expect (result.exit_code, result.stdout) == (1, "")
+    return
+  }
+
+  var approvals = copy @approvals, deletes = 0
+  for number in @positions[stream] + 1..=last {
+    file = @whole_file(stream, number) else {
+      expect (result.exit_code, result.stdout) == (1, "")
+        and result.stderr.contains("{names[stream]}-{number}.json")
+      return
+    }
+
+    approvals[(stream, number)] = file.keys_to(:delete)
+    deletes += file.keys_to(:delete).size
+  }
+
+  @approvals = approvals
+  expect (result.exit_code, result.stdout)
+    == (0, "approved through {names[stream]}-{last}, deletes {deletes}\n")
 }
 
 fn Model.prune(edit self) {
@@ -240,6 +336,13 @@ fn Model.take_step(edit self, step: Step) {
     )
     :stop_at(first, more) => @stop_at(([first] + more.first_items(2)).map(hour => Int(hour)))
     :resume => @resume()
+    :limit(deletes) => @set_limit(Int(deletes))
+    :limit_off => @set_limit(none)
+    :approve(stream, number) => @approve(stream, number)
+    :approve_next(stream) => @approve(stream, @positions[stream] + 1)
+    :replace_next(file) => if Number.of(@positions[file.stream] + 1) is some(number) {
+      @land(File { ..file, number, needs: [] })
+    }
     :prune => @prune()
     :pass_an_hour => {
       @hour += 1
@@ -254,6 +357,13 @@ fn Model.take_step(edit self, step: Step) {
 
 fn Model.positions_line(self) -> Text {
   "applied policies-{@positions[0]} claims-{@positions[1]} payments-{@positions[2]}"
+}
+
+// Returns what every command that shows the state prints after its first line.
+fn Model.state_lines(self) -> List<Text> {
+  var lines: List<Text> = [@positions_line()]
+  if @limit is some(limit) { lines.push("deletion limit {limit} an hour") }
+  lines + @listed_stops
 }
 
 fn Model.check_files(self) {
@@ -278,7 +388,12 @@ fn Model.obstacle(self, stream: Int, number: Int, delay: Int) -> Text? {
     return "held by a stop order"
   }
 
-  if file.hour + delay > @hour { "not due until {time_of(file.hour + delay)}" } else { none }
+  if @is_over(file) { return "over the deletion limit" }
+  if @is_due(file, delay) {
+    none
+  } else {
+    "not due until {time_of(file.hour + delay, file.minute())}"
+  }
 }
 
 // A stream may be said to wait for the first obstacle in any stream that its next change draws in.
@@ -331,7 +446,7 @@ fn Model.last_known(self, stream: Int) -> Int {
 // Returns all that `status` and `promote` print after their first line.
 fn Model.report(self) -> List<Text> {
   reach = @furthest(@delay)
-  var lines = [@positions_line()] + @listed_stops
+  var lines = @state_lines()
   for stream, name in names {
     var gap_from: Int? = none
     for number in @positions[stream] + 1..=@last_known(stream) {
@@ -352,11 +467,16 @@ fn Model.report(self) -> List<Text> {
 
 fn Model.describe(self, stream: Int, number: Int, reach: [Int; 3]) -> Text {
   file = @whole_file(stream, number) else return "damaged"
-  "made {time_of(file.hour)}, puts {file.keys_to(:put).size}, deletes {file.keys_to(:delete).size}, {@reason(file, reach)}"
+  deletes = file.keys_to(:delete).size
+  mark = if deletes > 0 and @is_approved(file) { " (approved)" } else { "" }
+  "made {time_of(file.hour, file.minute())}, puts {file.keys_to(:put).size}, deletes {deletes}{mark}, {@reason(file, reach)}"
 }
 
 // This leaves out the JSON reader's own words, which come after "damaged".
-fn lines_of(output: Str) -> List<Text> { output.lines().map(line => copy line.cut_text(" (").0) }
+fn lines_of(output: Str) -> List<Text> {
+  output.lines()
+    .map(line => if line.contains("damaged") { copy line.cut_text(" (").0 } else { copy line })
+}
 
 fn Model.check_status(self) {
   role: Text = if @promotion is some(printed) {
@@ -365,7 +485,10 @@ fn Model.check_status(self) {
     "standby, {@delay * 3600}s behind"
   }
 
-  expect lines_of(output_of("status s")) == [role] + @report()
+  result = run_command("status s")
+  report = @report()
+  expect lines_of(result.stdout) == [role] + report
+  expect result.stderr == "" and result.exit_code == alarm_code(report)
 }
 
 fn Model.promote(edit self) {
@@ -399,5 +522,24 @@ test "the program agrees with the model" (
     for step in after_promotion { model.take_step(step) }
     model.promote()
     model.check_files()
+  })
+}
+
+// Here there's a limit from the start, and every file is in one stream, so that tallies build up.
+test "the program agrees with the model on a burst of deletions" (
+  limit: Allowance,
+  rounds: List<(File, Step)>,
+) {
+  on_empty_machine(() => {
+    _ = output_of("init s --delay 0h")
+    var model = Model { delay: 0 }
+    model.set_limit(Int(limit))
+    for (file, step) in rounds {
+      model.land_next(File { ..file, stream: 0, needs: [] })
+      model.take_step(step)
+      model.take_step(:apply)
+    }
+
+    model.promote()
   })
 }
