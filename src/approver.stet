@@ -11,6 +11,15 @@ import ./wording
 // Approves every unapplied change of a stream up to `last`, and returns how many deletions they
 // have. The files are read with no lock, so that a stop order is never kept waiting.
 pub fn approve(standby: Store, last: ChangeId) -> i128 {
+  // What's approved is just what was read from that stream's files, up to `last`.
+  claim before Store.approve(_, through, approved) {
+    through == last and every id, summary in approved {
+      id.stream == last.stream and id.number <= last.number and was_read(id, summary)
+    }
+  }
+
+  claim if succeeds { Store.approve returned _ }
+
   var current = standby.load(), found = Summaries()
   current.check_can_approve(last)
   files = Inbox.open(standby.inbox_folder())
@@ -43,4 +52,10 @@ pub fn approve(standby: Store, last: ChangeId) -> i128 {
   }
 
   deletes
+}
+
+spec fn was_read(id: ChangeId, summary: Summary) -> Bool {
+  any Inbox.read(_, asked) returned reading {
+    asked == id and reading is :whole(change, _) and summary == Summary.of(change)
+  }
 }

@@ -100,6 +100,34 @@ claim before State.resume(_) {
   any cli.read<Command>(_, _, _, _, _) returned command { command is :resume(_) }
 }
 
+// Only `limit` changes the limit, and only `approve` approves anything. Any other command that
+// commits nothing leaves the tallies and approvals as they were on disk.
+claim before store.encode(saved) {
+  State.new called
+    or State.set_limit called
+    or (last Store.decode returned was and saved.limit?.allowance == was.limit?.allowance)
+}
+
+claim before store.encode(saved) {
+  State.new called
+    or State.set_limit called
+    or State.approve called
+    or State.advance called
+    or (last Store.decode returned was and saved.limit == was.limit)
+}
+
+claim before State.set_limit(_, allowance) {
+  any cli.read<Command>(_, _, _, _, _) returned command {
+    command is :limit(_, options) and allowance == options.deletes
+  }
+}
+
+claim before State.approve(_, through, _) {
+  any cli.read<Command>(_, _, _, _, _) returned command {
+    command is :approve(_, change) and through == change
+  }
+}
+
 // A promotion's list is worded for the very state that's promoted, whatever commits came before it.
 claim before State.promote(current, promotion) {
   last wording.unapplied(_, described, _) returned listing
@@ -125,6 +153,7 @@ claim never uses files except [
 ]
 
 claim never uses State.advance except [Store.commit]
+claim never uses State.approve except [approver.approve]
 claim never uses State.finish except [Store.finish]
 claim never uses Store.finish except [Store.commit, Store.try_lock_and_recover]
 
@@ -221,6 +250,10 @@ fn perform(command: Command) -> u8 {
       and options.at.is_empty() {
     last Store.stop returned saved
       and every stream: Stream { saved.stops.has(:before(saved.applied.next_in(stream))) }
+  }
+
+  claim if succeeds and command is :limit(_, options) {
+    last Store.set_limit returned saved and saved.limit?.allowance == options.deletes
   }
 
   claim if succeeds and command is :promote(_) { Store.promote returned _ }

@@ -46,6 +46,15 @@ pub fn step(from: Point, stream: Stream, usable: Usable) -> Step {
     }
   }
 
+  // It names the first unusable change in that change's stream.
+  claim if result is :blocked(id) {
+    every earlier: ChangeId {
+      if earlier.stream == id.stream and earlier.number < id.number {
+        from.includes(earlier) or usable.has(earlier)
+      }
+    }
+  }
+
   // There's no way around the change that it names, whichever others turn out to be usable.
   claim if result is :blocked(id) {
     every to: Point {

@@ -3,7 +3,7 @@
 import json { Json }
 import time
 import ./changes { Change, Summaries, Summary, Write }
-import ./limit { Allowance, Limit }
+import ./limit { Allowance, Limit, agree_between }
 import ./planner
 import ./streams { ChangeId, Point, Position, Stream }
 
@@ -60,6 +60,9 @@ pub type State {
     if old @promotion is not none { @promotion == old @promotion and @applied == old @applied }
   }
   claim @promotion is none or @unfinished.is_empty()
+  // Only `set_limit` changes the limit. Only commits and approvals change what it remembers.
+  claim every method except [set_limit] { @limit?.allowance == (old @limit)?.allowance }
+  claim every method except [set_limit, advance, approve] { identical(@limit, old @limit) }
 
 pub State is Json { is_saved = true }
 
@@ -123,8 +126,14 @@ pub spec fn State.allows(self, id: ChangeId, made: Moment, cutoff: Moment) -> Bo
   @promotion is none and made <= cutoff and every order in @stops { not order.forbids(id, made) }
 }
 
+pub spec fn State.is_over(self, id: ChangeId, found: Summaries) -> Bool {
+  @limit is some(limit) and limit.is_over(id, @applied, found)
+}
+
 // Returns the unapplied changes that are over the deletion limit.
 pub fn State.over_limit(self, found: Summaries) -> Set<ChangeId> {
+  claim every id: ChangeId { result.has(id) == @is_over(id, found) }
+
   if @limit is some(limit) { limit.over(@applied, found) } else { Set() }
 }
 
@@ -134,6 +143,12 @@ pub fn State.is_approved(self, id: ChangeId, change: Summary) -> Bool {
 
 // Returns what the limit needs to know of these changes, which is nothing if there's no limit.
 pub fn State.summaries_of(self, arrived: Arrived) -> Summaries {
+  claim if @limit is not none {
+    every id: ChangeId {
+      result.get(id) == if arrived.get(id) is some(change) { Summary.of(change) } else { none }
+    }
+  }
+
   var summaries = Summaries()
   if @limit is none { return summaries }
   for id, change in arrived { summaries[id] = Summary.of(change) }
@@ -161,13 +176,14 @@ pub fn State.usable(self, arrived: Arrived, cutoff: Moment, over: Set<ChangeId>)
   usable
 }
 
-// Every change between the standby's positions and `to` has arrived and is allowed, and `to`
-// includes all that it needs.
+// Every change between the standby's positions and `to` has arrived, is allowed and isn't over
+// the limit, and `to` includes all that it needs.
 pub spec fn State.may_reach(self, to: Point, arrived: Arrived, cutoff: Moment) -> Bool {
   every id: ChangeId {
     if to.includes(id) and not @applied.includes(id) {
       arrived.get(id) is some(change)
         and @allows(id, change.made, cutoff)
+        and not @is_over(id, @summaries_of(arrived))
         and to.covers(change.needs)
     }
   }
@@ -187,6 +203,27 @@ pub fn State.advance(edit self, arrived: Arrived, cutoff: Moment) {
       :at(limit) => every id, change in arrived {
         if old @applied.at(id.stream) < id.number <= @applied.at(id.stream) { change.made < limit }
       }
+    }
+  }
+
+  // More deletions than the limit never come in one change, unless that very list was approved.
+  // This doesn't rely on the tallies.
+  claim if old @limit is some(limit) {
+    every id, change in arrived {
+      if @applied.includes(id)
+          and not (old @applied).includes(id)
+          and change.writes.count(write => write.value is none) > limit.allowance {
+        limit.approval(id) == Summary.of(change).digest
+      }
+    }
+  }
+
+  // Where this commit ends makes no difference to which later changes are over the limit, whatever
+  // files they come in.
+  claim every all: Summaries, id: ChangeId {
+    if agree_between(old @applied, @applied, (old self).summaries_of(arrived), all)
+        and not @applied.includes(id) {
+      @is_over(id, all) == (old self).is_over(id, all)
     }
   }
 
@@ -325,6 +362,10 @@ pub fn State.resume(edit self) {
 
 // Another allowance keeps the tallies and the approvals. None removes the limit, and forgets them.
 pub fn State.set_limit(edit self, allowance: Allowance?) {
+  claim fails == (@promotion is not none)
+  claim if succeeds { @limit?.allowance == allowance }
+  claim if @limit is some(limit) { limit.remembers_same(old @limit else Limit(0)) }
+
   @check_is_standby()
   if allowance is some(wanted) {
     if edit @limit is some(limit) { limit.allow(wanted) } else { @limit = Limit(wanted) }
@@ -341,6 +382,12 @@ pub fn State.check_can_approve(self, last: ChangeId) {
 
 // `found` has the changes up to `last`, and may include some that have been applied since.
 pub fn State.approve(edit self, last: ChangeId, found: Summaries) {
+  claim succeeds == (@promotion is none and @limit is not none and not @applied.includes(last))
+  claim if fails { identical(self, old self) }
+  claim if succeeds and @limit is some(limit) and old @limit is some(was) {
+    limit.has_approved(was, @applied, found)
+  }
+
   @check_can_approve(last)
   if edit @limit is some(limit) { limit.approve(@applied, found) }
 }

@@ -187,10 +187,16 @@ pub fn Store.resume(self) { _ = @update((edit current) => current.resume()) }
 
 // Like a stop order, neither this nor an approval takes the lock on records/.
 pub fn Store.set_limit(self, allowance: Allowance?) -> State {
+  claim if succeeds { result.limit?.allowance == allowance }
+  claim never uses io.lock
+
   @update((edit current) => current.set_limit(allowance))
 }
 
 pub fn Store.approve(self, last: ChangeId, found: Summaries) -> State {
+  claim before State.approve(_, through, given) { through == last and identical(given, found) }
+  claim never uses io.lock
+
   @update((edit current) => current.approve(last, found))
 }
 

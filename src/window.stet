@@ -97,15 +97,32 @@ spec fn was_unusable(id: ChangeId, current: State, cutoff: Moment) -> Bool {
   }
 }
 
-// A file on the way to the point was missing or damaged, or its change isn't allowed or needs more.
-spec fn is_ruled_out(to: Point, current: State, cutoff: Moment) -> Bool {
-  any Inbox.read(_, id) returned reading {
-    to.includes(id)
-      and not current.applied.includes(id)
-      and not (reading is :whole(change, _)
-        and current.allows(id, change.made, cutoff)
-        and to.covers(change.needs))
+// A change on the way to the point is over the limit, by the files of all those before it.
+spec fn passes_limit(to: Point, current: State) -> Bool {
+  any State.summaries_of(judge, arrived) returned summaries {
+    identical(judge, current)
+      and (every id, change in arrived { was_read(id, change) })
+      and any id, _ in arrived {
+        to.includes(id) and current.is_over(id, summaries) and every earlier: ChangeId {
+          if earlier.stream == id.stream and earlier.number < id.number {
+            current.applied.includes(earlier) or arrived.has(earlier)
+          }
+        }
+      }
   }
+}
+
+// A file on the way to the point was missing or damaged, or its change isn't allowed, needs more or
+// is over the limit.
+spec fn is_ruled_out(to: Point, current: State, cutoff: Moment) -> Bool {
+  passes_limit(to, current)
+    or any Inbox.read(_, id) returned reading {
+      to.includes(id)
+        and not current.applied.includes(id)
+        and not (reading is :whole(change, _)
+          and current.allows(id, change.made, cutoff)
+          and to.covers(change.needs))
+    }
 }
 
 // Reads along one stream, until it has read enough or meets an obstacle. The limit is judged
