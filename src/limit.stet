@@ -11,8 +11,7 @@ pub type Limit {
   pub readonly allowance: Allowance,
   // The last hour of each stream's applied changes that count.
   recent: Map<Stream, List<Counted>>,
-  // The `delete` list that each unapplied change had when it was last approved, unless it was
-  // empty.
+  // Each unapplied change's `delete` list as it was last approved. An empty one is left out.
   approved: Map<ChangeId, Digest>,
 }
 
@@ -201,9 +200,7 @@ proof fn commit_makes_no_difference(
   passed = was.counting(stream, from.at(stream), to.at(stream), found)
   later = now.counting(stream, to.at(stream), id.number, all)
   counting_splits(was, now, from, to, stream, id.number, found, all)
-  prove was.counting(stream, from.at(stream), id.number, all) == passed + later
   last_hour_is_enough(now.recent_in(stream), was.recent_in(stream) + passed, later)
-  prove was.recent_in(stream) + passed + later == was.recent_in(stream) + (passed + later)
 }
 
 // The counting changes up to `last` are those of a commit from `from` to `to`, and then the rest.

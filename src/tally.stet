@@ -76,9 +76,6 @@ pub fn Tally.add(edit self, change: Counted) {
   @counted.push(change)
   @total += change.deletes
   while latest - @counted[@first].made >= 1h {
-    invariant @first < @counted.size and @total == @counted[@first..].sum(each => each.deletes)
-    invariant every at in 0..@first { latest - @counted[at].made >= 1h }
-
     @total -= @counted[@first].deletes
     @first += 1
   }
@@ -106,8 +103,6 @@ pub proof fn last_hour_is_enough(kept: [Counted], history: [Counted], later: [Co
   claim tally_of(kept + later) == tally_of(history + later)
 
   stale = history[..history.size - kept.size]
-  prove history + later == stale + (kept + later)
-  prove time_of(history + later) == time_of(kept + later)
   stale_changes_add_nothing(time_of(history + later), stale, kept + later)
 }
 
@@ -115,9 +110,7 @@ proof fn stale_changes_add_nothing(time: Moment, stale: [Counted], rest: [Counte
   require every change in stale { time - change.made >= 1h }
   claim in_hour_before(time, stale + rest) == in_hour_before(time, rest)
 
-  if rest.is_empty() {
-    hour_is_the_rest(stale.size, time, stale)
-  } else {
+  if not rest.is_empty() {
     stale_changes_add_nothing(time, stale, rest[..rest.size - 1])
   }
 }
