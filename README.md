@@ -43,12 +43,15 @@ policies-2: made 2026-05-04T09:30:00.000Z, puts 0, deletes 1, held by a stop ord
 | `init DIR [--delay 1h]` | Makes an empty standby. |
 | `run DIR` | Keeps applying changes as they land and come due, until a signal or a promotion. |
 | `apply DIR [--delay 0s]` | Applies what it may now, and says what holds each stream. `--delay` is for this run only. |
-| `status DIR` | Shows the positions, the stop orders, and why each unapplied change waits. |
+| `status DIR` | Shows the positions, the deletion limit, the stop orders, and why each unapplied change waits. |
 | `export DIR` | Prints the positions and every record as lines of JSON, all from one commit. |
 | `stop DIR` | Holds every stream where it is. |
 | `stop DIR --before claims-7` | Holds that change, those after it in its stream, and all that need them. |
 | `stop DIR --at 2027-03-01T09:30:00Z` | The same, for every change made at or after that time. |
 | `resume DIR` | Lifts every stop order. |
+| `limit DIR --deletes 100` | Holds a stream at any change that takes it over 100 deletions in an hour. |
+| `limit DIR --off` | Removes that limit, and forgets its tallies and approvals. |
+| `approve DIR claims-7` | Lets that stream's unapplied changes up to claims-7 past the limit. |
 | `promote DIR` | Makes the copy the main one for good, and lists the unapplied changes and the gaps. Run again, it prints the same list. |
 | `prune DIR` | Removes the inbox's files that have been applied. No other command changes the inbox. |
 
@@ -58,14 +61,32 @@ To correct a mistaken change, stop it, replace its file, and then resume.
 
 No room is kept for a stop order. If `stop` fails on a full disk, end `run` before you make room, or it may apply the mistake before you can try again.
 
-Any command may run beside `run`. The exit code is 1 for a refusal or a failure, 2 for a wrong command line, such as one that gives `--delay` twice or `--help` beside another option, and 3 if `apply` is held up by a damaged file.
+Any command may run beside `run`. The exit code is 1 for a refusal or a failure, 2 for a wrong command line, such as one that gives `--delay` twice or `--help` beside another option, and 3 if `apply` is held up by a damaged file. Otherwise it's 4 if `apply` or `status` says that a change is over the deletion limit.
+
+## Holding a mass deletion
+A standby has no deletion limit until you set one.
+```sh
+standby limit copy --deletes 100
+standby status copy              # Exits with 4 while a change is over the limit, even before it's due.
+standby approve copy claims-7    # If the deletions were meant.
+standby stop copy --before claims-5    # If they weren't: stop at the first of them.
+```
+**A burst's first N deletions still arrive unless they're stopped.** The limit only holds the change that goes over it, those after it in its stream, and all that need them. So have a monitor run `status`, and give a stop order before the first ones come due.
+
+Each entry in a `delete` is one deletion, whether or not the record exists. A change *counts* if it has deletions, isn't approved, and wasn't applied while there was no limit. Its *tally* is its own deletions, plus those of the earlier counting changes in its stream that were made less than an hour before it. For tallies, one that's dated before an earlier counting change takes the latest such time. If its tally exceeds N, it's `over the deletion limit`, a reason that only yields to a promotion or a stop order. `status` and `promote` tally the sound files that are there, even beyond a gap, and `run` logs a held change once and keeps going.
+
+Tallies survive restarts, `prune` and a new N. Waiting doesn't lift the limit, and nor do `resume` and `apply --delay`.
+
+`approve` prints how many deletions those changes have, as in `approved through claims-7, deletes 250`. It applies nothing, and lifts neither the delay nor a stop order. An approval covers a change only while its file has the `delete` list that was last approved, and the lists then show `deletes 250 (approved)`. It's refused, and saves nothing, if there's no limit, if that change has been applied, or if a file on the way to it is missing or damaged.
+
+After an upgrade, restart `run` before you set a limit. An earlier release refuses a state that has one, and exits.
 
 ## Files
 - **DIR/inbox/STREAM-NUMBER.json** is one change. Numbers start at 1, with no zeros in front. `time` is when the main copy made it, and `needs` has the positions that it needs, where a stream that's left out is 0. `put` and `delete` are optional. Copy a file in under a name that begins with a dot, and then rename it. It may have up to 256 MiB (268,435,456 bytes), and a larger one is damaged.
 - **DIR/records/STREAM/KEY.json** is one record. A key is 1 to 250 ASCII letters, digits, dots, dashes or underscores, with no dot first.
-- **DIR/state.json** has the positions, the stop orders and the promotion. A commit is saved there first, with its writes, and only then made in the record files.
+- **DIR/state.json** has the positions, the stop orders, the promotion, and the deletion limit with its tallies and approvals. A commit is saved there first, with its writes, and only then made in the record files.
 
-So the record files can lag during a commit, or after a crash. `run`, `apply`, `export` and `promote` each begin by finishing such a commit. To read records that agree with each other, use `export`. Commits and other exports wait until its output has been read, but `stop` and `promote` don't.
+So the record files can lag during a commit, or after a crash. `run`, `apply`, `export` and `promote` each begin by finishing such a commit. To read records that agree with each other, use `export`. Commits and other exports wait until its output has been read, but `stop`, `limit`, `approve` and `promote` don't.
 
 ## How sure it is
 The proofs are about one run of the program. They take the file system's answers and the clock as they come, and say nothing about crashes, other runs, or whether a command ever ends.
@@ -75,11 +96,20 @@ The proofs are about one run of the program. They take the file system's answers
 - It includes no change that a stop order forbids, and none made after its cutoff. In every command, that's a reading of the clock less the standby's delay, or less the one given to `apply --delay`.
 - It's made from changes that were read from the inbox, and goes as far as they allow.
 - It's only made if the state is the same as before those files were read, and lifting a stop order always leaves a trace in the state.
-- `apply`, and each round of `run`, only ends well once every further point is ruled out by a file that it asked for: one that was missing, unreadable, malformed, too young or stopped, or that needs more. So no file that it left unread could have made a difference.
+- `apply`, and each round of `run`, only ends well once every further point is ruled out by a file that it asked for: one that was missing, unreadable, malformed, too young, stopped or over the deletion limit, or that needs more. So no file that it left unread could have made a difference.
 - A change file is only read with a limit of 256 MiB. One that's over it counts as damaged, and doesn't make the read fail.
 - Once `run` has read the state, it never exits with a file error. That it keeps going until a signal, a promotion or a damaged or missing state is only tested.
 
 Turning a file's name and JSON into a change is only tested, and so is when `run` wakes up.
+
+**Proved, of the deletion limit:**
+- A commit includes no change that's over the limit in the state that it saves to, by the rule above and the tallies and approvals in that state.
+- Where a commit ends makes no difference to which later changes are over the limit, though the state only keeps each stream's last hour.
+- One change with more than N deletions is only applied if the digest of its `delete` list is the one that's approved.
+- `approve` only approves digests of files that it read, in that stream and up to that change. Each takes the place of that change's earlier approval, and no other approval or tally changes.
+- `limit` only succeeds once it has saved its N, or that there's no limit. No other command changes N, and a new N keeps the tallies and approvals.
+
+An approval keeps a SHA-256 digest in place of the list, so this assumes that no two lists share one. Working out that digest is only tested. So are `approve`'s refusal of a missing or damaged file, that it leaves none of its range out, the number that it prints, and the exit code 4.
 
 **Proved, of the record files:**
 - A commit holds the writes of just the changes that it passes, in each stream's order. They're saved in the state before they're made.
@@ -102,10 +132,12 @@ That each record has a file of its own, and that the lock keeps other runs out m
 
 Passing those results along to be saved and printed is only tested. So are the list's order, reasons and wording.
 
-**Also only tested:** reading the command line, what `apply` says holds each stream, how stop orders are listed and which one a refusal names, `export`, and everything about restarts, locks and signals. That includes that no option is ignored, that records and positions agree after a crash, that a kill never leaves just some of a command's stop orders, and that a stop order or a promotion survives one.
+**Also only tested:** reading the command line, what `apply` says holds each stream, how stop orders are listed and which one a refusal names, `export`, and everything about restarts, locks and signals. That includes that no option is ignored, that records and positions agree after a crash, that a kill never leaves just some of a command's stop orders, and that a stop order, a limit, a tally, an approval or a promotion survives one.
 
 The tests run the whole program on a simulated machine with kills, power losses, failing disks and racing commands. They also compare it with a slow model, on generated runs of every command but `export`, before and after a promotion. There a stream has up to six changes of up to three writes, and the records, the inbox and the whole of `status` are compared after each step. The scripts in test/ use real kills, locks, pipes, inotify and sparse files of up to 1 TB.
 
 **Checked at run time:** a change file that's too large, cut short, misnamed or malformed counts as a gap, and a state file that's malformed or past its own stop order is refused. Neither has a checksum, so damage that leaves valid JSON isn't noticed.
 
 On one small machine, a backlog of 300,000 changes was applied in about 40 s and 13 MB, and a stop order in the middle of it took 20 ms. A change of 256 MiB takes about 1.5 GB of memory to apply if its records have 1 KB each, and 1 to 2.5 GB if it has just one. With tens of millions of tiny writes, just reading it takes about 7.5 GB. Changes that have to go together are held in memory together.
+
+With a deletion limit, the state grows by about 60 bytes for each approved change that's waiting, and 50 for each counting change in a stream's last hour. Every commit saves it again. A backlog of 300,000 single deletions that took 3 s with no limit took 15 s under a high one, and 26 s and 170 MB when all of them were approved. A stop order then took 0.1 s.
