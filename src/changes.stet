@@ -16,6 +16,23 @@ fn is_key(text: Str) -> Bool {
   1 <= text.size <= 250 and not text.starts_with(".") and text.bytes.all(c => key_characters.has(c))
 }
 
+// Names one record. It's written as in policies/P-1.
+pub data RecordId { stream: Stream, key: Key }
+
+pub RecordId is Shown {
+  fn text(self) -> Text { "{@stream}/{@key}" }
+}
+
+pub RecordId is FromText {
+  misfit = "must be a stream, a slash and a key, as in policies/P-1"
+  fn read(text: Str) -> RecordId? { RecordId.parse(text) }
+}
+
+fn RecordId.parse(text: Str) -> RecordId? {
+  (name, key) = text.cut('/')
+  RecordId { stream: try Stream.from_name(name), key: try Key.of(try key) }
+}
+
 // Gives one record a new value, which is one line of JSON, or deletes it if the value is none.
 pub data Write { stream: Stream, key: Key, value: Text? }
 

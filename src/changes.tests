@@ -57,3 +57,27 @@ test "no damage makes the parser panic" (position: u8, byte: u8) {
 
 expect id_of_file(file_name(claim_7)) == claim_7
 expect id_of_file("claims-7.json.part") is none
+
+test "a record's name reads back as it was given" {
+  text = "{each(Stream.all)}/{each("P-1", "-", "a.json", "k".repeat(250))}"
+  expect RecordId.parse(text) is some(record) and "{record}" == text
+}
+
+test "a record's name needs a stream, one slash and a valid key" {
+  text = each(
+    "",
+    "P-1",
+    "policies",
+    "policies/",
+    "/P-1",
+    "policy/P-1",
+    "Policies/P-1",
+    "policies//P-1",
+    "policies/P-1/",
+    "policies/.P-1",
+    "policies/P 1",
+    "policies/{"k".repeat(251)}",
+  )
+
+  expect RecordId.parse(text) is none
+}
