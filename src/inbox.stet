@@ -89,6 +89,14 @@ pub fn Inbox.survey(self, applied: Point) -> Survey {
   survey
 }
 
+// Returns the changes beyond a point that have a file, lowest numbers first. It reads none of them.
+pub fn Inbox.unapplied(self, applied: Point) -> List<ChangeId> {
+  @folder.list_names()
+    .filter_map(name => changes.id_of_file(name))
+    .filter(id => not applied.includes(id))
+    .sorted_by(id => id.number)
+}
+
 // `trouble` is with the first entry that couldn't be removed.
 pub data Pruned { count: Size = 0, trouble: io.Error? = none }
 

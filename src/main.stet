@@ -7,8 +7,9 @@ import io
 import sockets
 import ./applier
 import ./approver
-import ./changes
+import ./changes { RecordId }
 import ./daemon
+import ./finder
 import ./inbox { Inbox }
 import ./limit { Allowance }
 import ./state { Promotion, State, StopOrder }
@@ -39,9 +40,13 @@ data Apply {
 }
 
 data Stop {
-  before: List<ChangeId>,  // never apply this change, such as policies-42
-  at: List<Moment>,        // never apply a change made at or after this time
-} where before.is_empty() or at.is_empty(), "give --before or --at, but not both"
+  before: List<ChangeId>,    // never apply this change, such as policies-42
+  at: List<Moment>,          // never apply a change made at or after this time
+  deleting: List<RecordId>,  // never apply the first waiting change that deletes this record
+}
+  where before.is_empty() or at.is_empty(), "give --before or --at, but not both",
+    deleting.is_empty() or (before.is_empty() and at.is_empty()),
+    "--deleting can't be given with --before or --at"
 
 data Limit {
   deletes: Allowance?,  // hold a stream that deletes more than this in an hour
@@ -55,7 +60,11 @@ type Delay = Duration
 Command is cli.Cli
 Init is cli.Cli
 Apply is cli.Cli
-Stop is cli.Cli { before as "--before CHANGE", at as "--at TIME" }
+
+Stop is cli.Cli {
+  before as "--before CHANGE", at as "--at TIME", deleting as "--deleting STREAM/KEY"
+}
+
 Limit is cli.Cli { deletes as "--deletes N" }
 
 // Whichever command commits, its cutoff is the clock less the delay. That's the standby's own,
@@ -181,6 +190,16 @@ fn Stop.orders(self) -> List<StopOrder> {
   @before.map(first => StopOrder.before(first)) + @at.map(limit => StopOrder.at(limit))
 }
 
+fn stop(standby: Store, options: Stop) {
+  orders = if options.deleting.is_empty() {
+    options.orders()
+  } else {
+    finder.first_deletions(standby, options.deleting).map(first => StopOrder.before(first))
+  }
+
+  print_state(standby.stop(orders))
+}
+
 fn print_state(current: State) {
   Console.print(wording.role(current))
   Console.print("applied {current.applied}")
@@ -247,7 +266,8 @@ fn perform(command: Command) -> u8 {
   claim if succeeds
       and command is :stop(_, options)
       and options.before.is_empty()
-      and options.at.is_empty() {
+      and options.at.is_empty()
+      and options.deleting.is_empty() {
     last Store.stop returned saved
       and every stream: Stream { saved.stops.has(:before(saved.applied.next_in(stream))) }
   }
@@ -264,7 +284,7 @@ fn perform(command: Command) -> u8 {
     :run(dir) => until_signal(() => daemon.run(Store(dir.path())))
     :status(dir) => return status(Store(dir.path()))
     :export(dir) => io.with_stdout(add => Store(dir.path()).export(add))
-    :stop(dir, options) => print_state(Store(dir.path()).stop(options.orders()))
+    :stop(dir, options) => stop(Store(dir.path()), options)
     :resume(dir) => Store(dir.path()).resume()
     :limit(dir, options) => print_state(Store(dir.path()).set_limit(options.deletes))
     :approve(dir, last) => approve(Store(dir.path()), last)

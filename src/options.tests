@@ -10,6 +10,7 @@ fn sample_values(option: Str) -> List<Text> {
   match option {
     "--before" => ["claims-1", "claims-2", "policies-1"]
     "--at" => ["2027-03-01T07:00:00Z", "2027-03-01T07:30:00Z", "2027-03-01T08:00:00Z"]
+    "--deleting" => ["claims/C-1", "claims/C-2", "policies/P-1"]
     "--delay" => ["3h", "4h", "5h"]
     "--deletes" => ["0", "1", "2"]
     "--off" => [""]
@@ -38,6 +39,9 @@ fn outcome_of(command: Str, options: [Text]) -> Outcome {
   on_empty_machine(() => {
     if command != "init" { _ = output_of("init s") }
     ship("claims-1", put: `"C-1":1`)
+    ship("claims-2", delete: `"C-1"`)
+    ship("claims-3", delete: `"C-2"`)
+    ship("policies-1", delete: `"P-1"`)
     status_before = run_command("status s")
     result = run_command("{command} s {options.join(" ")}")
     outcome = Outcome { result, status_before, status_after: run_command("status s") }

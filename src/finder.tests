@@ -1,0 +1,136 @@
+// Stopping a deletion by naming its record, through the real main.
+import io
+import server/scenarios { main_host, power_loss, read_file, run_command, write_file }
+import ./scene { apply, output_of, record, refusal, ship, with_limit, with_standby }
+
+with scenarios
+
+// Runs a stop that has to succeed, and returns the orders that it lists.
+fn orders_after(options: Str) -> List<Text> {
+  output_of("stop s {options}")
+    .lines()
+    .filter(line => line.starts_with("stop "))
+    .map(line => copy line)
+}
+
+fn expect_refusal(options: Str, message: Str) {
+  saved = read_file("s/state.json")
+  expect run_command("stop s {options}") == refusal(message) and read_file("s/state.json") == saved
+}
+
+// P-1 has been deleted once and put back. Now it's about to be deleted again, and so is C-1.
+fn with_deletions_waiting(scene: fn()) {
+  with_standby(() => {
+    ship("policies-1", delete: `"P-1","P-0"`)
+    ship("policies-2", put: `"P-1":1`)
+    _ = apply()
+    ship("policies-3", put: `"P-2":2`)
+    ship("policies-4", delete: `"P-2","P-1"`)
+    ship("claims-1", delete: `"C-1"`)
+    scene()
+  })
+}
+
+test "the order is listed, kept and lifted like one from --before" {
+  option = each("--deleting policies/P-1", "--before policies-4")
+  with_deletions_waiting(() => {
+    expect output_of("stop s {option}")
+      == "standby, 3600s behind\napplied policies-2 claims-0 payments-0\nstop before policies-4\n"
+    power_loss()
+    expect apply() == "policies-3 claims-1 payments-0" and record("policies/P-1") == "1\n"
+
+    // It's an order on the change, whatever becomes of its file.
+    ship("policies-4", delete: `"P-2"`)
+    expect apply() == "policies-3 claims-1 payments-0"
+    _ = output_of("resume s")
+    expect apply() == "policies-4 claims-1 payments-0"
+  })
+}
+
+test "only a deletion of that very key in that stream counts" {
+  with_standby(() => {
+    ship("claims-1", delete: `"P-1"`)
+    ship("policies-1", put: `"P-1":1,"P-2":{"delete":["P-1"]}`)
+    ship("policies-2", delete: `"P-10","p-1","P-","P-1.json","XP-1"`)
+    expect_refusal("--deleting policies/P-1", "no waiting change deletes policies/P-1")
+    ship("policies-3", delete: `"P\u002d1"`)
+    expect orders_after("--deleting policies/P-1") == ["stop before policies-3"]
+  })
+}
+
+test "the first deletion is the one with the lowest number, even beyond a gap or a damaged file" {
+  with_standby(() => {
+    ship("claims-2", put: `"C-1":1`, delete: `"C-1"`)
+    write_file("s/inbox/claims-3.json/inside", "")
+    ship("claims-04", delete: `"C-1"`)
+    ship("claims-9", at: "07:30", delete: `"C-1","C-1"`)
+    ship("claims-10", delete: `"C-1"`)
+    ship("claims-{Int.max_value()}", delete: `"C-1","C-2"`)
+    expect orders_after("--deleting claims/C-1 --deleting claims/C-2")
+      == ["stop before claims-9", "stop before claims-{Int.max_value()}"]
+  })
+}
+
+test "a deletion is found whether it's due, held or approved" {
+  at = each("07:00", "23:00")
+  command = each("limit s --deletes 0", "approve s claims-2", "stop s --before claims-1")
+  with_limit(0, () => {
+    ship("claims-1")
+    ship("claims-2", at, needs: `"payments":1`, delete: `"C-1"`)
+    _ = output_of(command)
+    expect orders_after("--deleting claims/C-1").last() == "stop before claims-2"
+  })
+}
+
+test "orders are saved in the order given, and listed once each" {
+  with_deletions_waiting(() => {
+    ship("payments-1", delete: `"Y-1"`)
+    _ = output_of("stop s --before payments-1")
+    records = ["claims/C-1", "policies/P-1", "payments/Y-1", "policies/P-2", "claims/C-1"]
+    expect orders_after(records.map(name => "--deleting {name}").join(" "))
+      == ["stop before payments-1", "stop before claims-1", "stop before policies-4"]
+  })
+}
+
+test "if a record has no waiting deletion, the first such is named and nothing is saved" {
+  name = each("payments/Y-1", "policies/P-0", "claims/{"k".repeat(250)}")
+  with_deletions_waiting(
+    () => expect_refusal(
+      "--deleting policies/P-1 --deleting {name} --deleting policies/P-9",
+      "no waiting change deletes {name}",
+    )
+  )
+}
+
+test "a value that names no record is a wrong command line, and so is another kind of order" {
+  options = each(
+    "--deleting",
+    "--deleting P-1",
+    "--deleting policies/P-1 --deleting policies/../P-1",
+    "--deleting policies/P-1 claims/C-1",
+    "--deleting policies/P-1 --before claims-1",
+    "--at 2027-03-01T08:00:00Z --deleting policies/P-1",
+  )
+
+  with_deletions_waiting(() => {
+    saved = read_file("s/state.json")
+    expect run_command("stop s {options}").exit_code == 2 and read_file("s/state.json") == saved
+  })
+}
+
+test "after a promotion it's refused for that reason, whether or not there's a deletion" {
+  with_deletions_waiting(() => {
+    _ = output_of("promote s")
+    expect_refusal(
+      "--deleting policies/{each("P-1", "P-9")}",
+      "this copy has been promoted, and is no longer a standby",
+    )
+  })
+}
+
+test "a missing inbox isn't taken for one with no deletion" {
+  with_standby(() => {
+    main_host().run_function(() => io.remove("s/inbox"))
+    expect_refusal("--deleting claims/C-1", `"s/inbox": no such file or folder`)
+  })
+}
