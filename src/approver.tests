@@ -4,7 +4,9 @@ import server/scenarios {
   CommandResult, becomes_true, check_all_or_nothing, check_concurrent, power_loss, read_file,
   run_command, start_command, wait, write_file,
 }
-import ./scene { output_of, reached, reasons, record, refusal, ship, with_limit, with_standby }
+import ./scene {
+  land, output_of, reached, reasons, record, refusal, ship, with_limit, with_standby,
+}
 
 with scenarios
 
@@ -187,15 +189,6 @@ test "deletions that a commit has read never arrive on the approval of others" {
     expect record("claims/C-1") == "1\n"
       and (record("claims/C-2") is none) == (approval is not none)
   })
-}
-
-// Puts a change in the inbox, with any date.
-fn land(name: Str, time: Str, rest: Str) {
-  (stream, number) = name.cut('-')
-  write_file(
-    "s/inbox/{name}.json",
-    "\{\"stream\": \"{stream}\", \"number\": {number else ""}, \"time\": \"{time}:00Z\", {rest}}\n",
-  )
 }
 
 // Runs a command that has to exit with 4, and returns what it prints.

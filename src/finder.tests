@@ -1,7 +1,7 @@
 // Stopping a deletion by naming its record, through the real main.
 import io
-import server/scenarios { main_host, power_loss, read_file, run_command, write_file }
-import ./scene { apply, output_of, record, refusal, ship, with_limit, with_standby }
+import server/scenarios { CommandResult, main_host, power_loss, read_file, run_command, write_file }
+import ./scene { apply, land, output_of, record, refusal, ship, with_limit, with_standby }
 
 with scenarios
 
@@ -132,5 +132,77 @@ test "a missing inbox isn't taken for one with no deletion" {
   with_standby(() => {
     main_host().run_function(() => io.remove("s/inbox"))
     expect_refusal("--deleting claims/C-1", `"s/inbox": no such file or folder`)
+  })
+}
+
+test "a standby with a backlog has its deletions stopped by their records" {
+  scene.on_empty_machine(() => {
+    write_file(
+      "s/state.json",
+      `{"delay":3600000,"applied":{"policies":1,"claims":1,"payments":1},`
+        + `"newest":"2026-05-04T09:02:00.000Z","stops":[],"resumes":0,"unfinished":[]}`,
+    )
+    write_file("s/records/policies/P-1.json", `{"holder":"Ada"}`)
+    write_file("s/records/policies/P-10.json", `{"holder":"Bo"}`)
+    write_file("s/records/claims/C-1.json", `{"cents":100}`)
+    write_file("s/records/payments/Y-1.json", `{"cents":100}`)
+    land("policies-2", "2026-05-04T09:10", `"needs": {}, "put": {"P-1": {"holder": "Ada Lee"}}`)
+    land("policies-3", "2026-05-04T09:20", `"needs": {}, "delete": ["P-10"]`)
+    land("policies-4", "2026-05-04T09:30", `"needs": {}, "delete": ["P-3", "P-1"]`)
+    land(
+      "policies-5",
+      "2026-05-04T09:40",
+      `"needs": {}, "put": {"P-1": {"holder": "Cy"}, "P-5": {"holder": "Di"}}`,
+    )
+    land("policies-6", "2026-05-04T09:50", `"needs": {}, "delete": ["P-1"]`)
+    land("claims-2", "2026-05-04T09:05", `"needs": {}, "delete": ["P-1"]`)
+    land("claims-3", "2026-05-04T09:35", `"needs": {"policies": 4}, "put": {"C-3": {"cents": 300}}`)
+    land("claims-4", "2999-01-01T00:00", `"needs": {}, "delete": ["C-1", "P-5"]`)
+    land("payments-2", "2026-05-04T09:15", `"needs": {"claims": 2}, "put": {"Y-2": {"cents": 200}}`)
+    expect output_of("stop s --deleting policies/P-1") == """
+      standby, 3600s behind
+      applied policies-1 claims-1 payments-1
+      stop before policies-4
+
+      """
+
+    expect output_of("apply s") == """
+      applied policies-3 claims-2 payments-2
+      policies: waiting for policies-4, which is held by a stop order
+      claims: waiting for policies-4, which is held by a stop order
+      payments: waiting for payments-3, which is missing
+
+      """
+
+    expect_refusal(
+      "--deleting claims/C-1 --deleting policies/P-10",
+      "no waiting change deletes policies/P-10",
+    )
+    expect_refusal("--deleting policies/P-5", "no waiting change deletes policies/P-5")
+    expect run_command("stop s --deleting P-1") is CommandResult { exit_code: 2, stdout: "", .. }
+    expect run_command("stop s --deleting claims/C-1 --before payments-3")
+      is CommandResult { exit_code: 2, stdout: "", .. }
+    expect output_of("status s") == """
+      standby, 3600s behind
+      applied policies-3 claims-2 payments-2
+      stop before policies-4
+      policies-4: made 2026-05-04T09:30:00.000Z, puts 0, deletes 2, held by a stop order
+      policies-5: made 2026-05-04T09:40:00.000Z, puts 2, deletes 0, held by a stop order
+      policies-6: made 2026-05-04T09:50:00.000Z, puts 0, deletes 1, held by a stop order
+      claims-3: made 2026-05-04T09:35:00.000Z, puts 1, deletes 0, needs policies-4
+      claims-4: made 2999-01-01T00:00:00.000Z, puts 0, deletes 2, not due until 2999-01-01T01:00:00.000Z
+
+      """
+
+    land("payments-3", "2026-05-04T10:00", `"needs": {}, "delete": ["Y-2"]`)
+    expect output_of("stop s --deleting payments/Y-2 --deleting policies/P-3 --deleting claims/C-1")
+      == """
+        standby, 3600s behind
+        applied policies-3 claims-2 payments-2
+        stop before policies-4
+        stop before payments-3
+        stop before claims-4
+
+        """
   })
 }

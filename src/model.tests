@@ -13,6 +13,7 @@ const keys: [Str; 3] = ["A", "B", "A.json"]
 const last_number = 6
 
 type StreamIndex = Int where 0 <= it <= 2
+type KeyIndex = Int where 0 <= it <= 2
 type Number = Int where 1 <= it <= last_number
 type Need = Int where 0 <= it <= last_number
 type Hour = Int where 6 <= it <= 10
@@ -60,6 +61,7 @@ type Step =
   | stop_here
   | stop_before(first: (StreamIndex, Number), more: List<(StreamIndex, Number)>)
   | stop_at(first: Hour, more: List<Hour>)
+  | stop_deleting(first: (StreamIndex, KeyIndex), more: List<(StreamIndex, KeyIndex)>)
   | resume
   | limit(Allowance)
   | limit_off
@@ -227,8 +229,9 @@ fn Model.run_briefly(edit self) {
 data Order { words: Text, is_passed: Bool }
 
 // Gives the program all of these orders in one command, and returns whether they're in time.
-fn Model.stop(edit self, orders: [Order], has_options: Bool = true) -> Bool {
-  options = if has_options { orders.map(order => "--{order.words}").join(" ") } else { "" }
+// `other_options` take the place of the orders' own words.
+fn Model.stop(edit self, orders: [Order], other_options: Text? = none) -> Bool {
+  options = other_options else orders.map(order => "--{order.words}").join(" ")
   result = @ask_standby("stop s {options}") else return false
   passed = orders.first_where(order => order.is_passed) else {
     for order in orders { @listed_stops.push_unique("stop {order.words}") }
@@ -240,12 +243,12 @@ fn Model.stop(edit self, orders: [Order], has_options: Bool = true) -> Bool {
   false
 }
 
-fn Model.stop_before(edit self, changes: [(Int, Int)], has_options: Bool) {
+fn Model.stop_before(edit self, changes: [(Int, Int)], other_options: Text? = none) {
   orders = changes.map(((stream, number)) => {
     Order { words: "before {names[stream]}-{number}", is_passed: number <= @positions[stream] }
   })
 
-  if @stop(orders, has_options) { @stops_before.extend(changes) }
+  if @stop(orders, other_options) { @stops_before.extend(changes) }
 }
 
 fn Model.stop_at(edit self, hours: [Int]) {
@@ -255,6 +258,30 @@ fn Model.stop_at(edit self, hours: [Int]) {
   })
 
   if @stop(orders) { @stops_at.extend(hours) }
+}
+
+fn Model.first_deletion(self, stream: Int, key: Int) -> Int? {
+  for number in @positions[stream] + 1..=last_number {
+    if @whole_file(stream, number) is some(file) and file.edits[key] == :delete { return number }
+  }
+
+  none
+}
+
+fn Model.stop_deleting(edit self, records: [(StreamIndex, KeyIndex)]) {
+  options = records.map(((stream, key)) => "--deleting {names[stream]}/{keys[key]}").join(" ")
+  var changes = List<(Int, Int)>()
+  for (stream, key) in records {
+    number = @first_deletion(stream, key) else {
+      result = @ask_standby("stop s {options}") else return
+      expect result == refusal("no waiting change deletes {names[stream]}/{keys[key]}")
+      return
+    }
+
+    changes.push((stream, number))
+  }
+
+  @stop_before(changes, options)
 }
 
 fn time_of(hour: Int, minute: Int = 0) -> Text {
@@ -329,12 +356,12 @@ fn Model.take_step(edit self, step: Step) {
     :apply_with_delay(delay) => @apply("--delay {delay}h", delay)
     :run_briefly => @run_briefly()
     :stop_here =>
-      @stop_before([0, 1, 2].map(stream => (stream, @positions[stream] + 1)), has_options: false)
+      @stop_before([0, 1, 2].map(stream => (stream, @positions[stream] + 1)), other_options: "")
     :stop_before(first, more) => @stop_before(
-      ([first] + more.first_items(2)).map(((stream, number)) => (Int(stream), Int(number))),
-      has_options: true,
+      ([first] + more.first_items(2)).map(((stream, number)) => (Int(stream), Int(number)))
     )
     :stop_at(first, more) => @stop_at(([first] + more.first_items(2)).map(hour => Int(hour)))
+    :stop_deleting(first, more) => @stop_deleting([first] + more.first_items(2))
     :resume => @resume()
     :limit(deletes) => @set_limit(Int(deletes))
     :limit_off => @set_limit(none)
@@ -541,5 +568,22 @@ test "the program agrees with the model on a burst of deletions" (
     }
 
     model.promote()
+  })
+}
+
+// Few of the steps above name records that all have a deletion waiting, so here the inbox is
+// fuller.
+test "the program agrees with the model on which changes delete some records" (
+  files: [File; 12],
+  before: List<Step>,
+  stops: [[(StreamIndex, KeyIndex); 2]; 3],
+) {
+  on_empty_machine(() => {
+    _ = output_of("init s")
+    var model = Model { delay: 1 }
+    for file in files { model.land(file) }
+    for step in before.first_items(3) { model.take_step(step) }
+    for [first, second] in stops { model.take_step(:stop_deleting(first, [second])) }
+    model.take_step(:apply)
   })
 }

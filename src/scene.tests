@@ -41,6 +41,15 @@ pub fn ship(name: Str, at: Str = "07:00", needs: Str = "", put: Str = "", delete
   )
 }
 
+// Puts a change in the inbox, with any date.
+pub fn land(name: Str, time: Str, rest: Str) {
+  (stream, number) = name.cut('-')
+  write_file(
+    "s/inbox/{name}.json",
+    "\{\"stream\": \"{stream}\", \"number\": {number else ""}, \"time\": \"{time}:00Z\", {rest}}\n",
+  )
+}
+
 pub fn record(name: Str) -> Text? { read_file("s/records/{name}.json") }
 
 // One change has been applied, and the next commit replaces, deletes and adds a record.
