@@ -1,6 +1,10 @@
 // Stopping a deletion by naming its record, through the real main.
 import io
-import server/scenarios { CommandResult, main_host, power_loss, read_file, run_command, write_file }
+import sim
+import server/scenarios {
+  CommandResult, check_all_or_nothing, check_concurrent, main_host, power_loss, read_file,
+  run_command, write_file,
+}
 import ./scene { apply, land, output_of, record, refusal, ship, with_limit, with_standby }
 
 with scenarios
@@ -132,6 +136,90 @@ test "a missing inbox isn't taken for one with no deletion" {
   with_standby(() => {
     main_host().run_function(() => io.remove("s/inbox"))
     expect_refusal("--deleting claims/C-1", `"s/inbox": no such file or folder`)
+  })
+}
+
+test "it doesn't wait for a reader, and holds a commit that's waiting for one" {
+  with_deletions_waiting(() => {
+    process = scene.start_behind_reader("apply s", () => {
+      expect orders_after("--deleting policies/P-1") == ["stop before policies-4"]
+    })
+
+    expect process.wait_for_exit(5s) == 0
+    expect apply() == "policies-3 claims-1 payments-0"
+  })
+}
+
+test "it leaves an unfinished commit alone, and can't stop that commit's deletion" {
+  scene.with_commit_waiting(() => {
+    scene.interrupt_commit()
+    ship("claims-2", delete: `"C-1"`)
+    expect_refusal("--deleting policies/P-2", "no waiting change deletes policies/P-2")
+    expect orders_after("--deleting claims/C-1") == ["stop before claims-2"]
+    expect record("claims/C-1") is none
+  })
+}
+
+test "whatever fails, all of the first deletions are stopped or none is" {
+  with_deletions_waiting(() => {
+    ship("policies-5", delete: `"P-1"`)  // A failed read mustn't move the order here.
+    check_all_or_nothing("stop s --deleting policies/P-1 --deleting claims/C-1", reads: [
+      "status s",
+    ])
+  })
+}
+
+test "no order is lost when another comes at once" {
+  other = each("stop s --deleting claims/C-1", "stop s --before payments-1", "resume s")
+  with_deletions_waiting(() => {
+    check_concurrent("stop s --deleting policies/P-1", other, reads: ["status s"])
+  })
+}
+
+// Runs other commands just before one of a stop's file operations. Returns the stop's result, and
+// whether they came before it had saved anything.
+fn race(options: Str, operation: Int, others: [Str]) -> (CommandResult, Bool) {
+  (result, came_first) = sim.pause_at_file_operation(
+    operation,
+    1s,
+    () => run_command("stop s {options}"),
+    _ => {
+      printed = others.map(command => output_of(command)).join("")
+      not printed.contains("held by a stop order")
+    },
+  )
+
+  if operation == 60 { expect came_first is none }  // So no operation was left out.
+  (result, came_first == true)
+}
+
+test "a search that races a commit is either obeyed or refused" {
+  run_as_written()  // Other tests damage the inputs of these commands.
+  operation = each(1..=60)
+  is_pruned = each(false, true)
+  with_deletions_waiting(() => {
+    ship("payments-1", at: "08:30", delete: `"Y-1"`)
+    others: List<Str> = if is_pruned { ["apply s", "prune s"] } else { ["apply s"] }
+    (result, was_passed) =
+      race("--deleting payments/Y-1 --deleting policies/P-1", operation, others)
+    if was_passed {
+      expect result.exit_code == 1 and not output_of("status s").contains("stop")
+      expect result.stderr.contains("policies-4 is too late")
+        or result == refusal("no waiting change deletes policies/P-1")
+    } else {
+      expect result.exit_code == 0
+      expect apply("--delay 0s") == "policies-3 claims-1 payments-0"
+    }
+  })
+}
+
+test "a search isn't upset when earlier changes are applied and pruned under it" {
+  run_as_written()  // Other tests damage the inputs of these commands.
+  operation = each(1..=60)
+  with_deletions_waiting(() => {
+    ship("policies-4", at: "08:30", delete: `"P-1"`)
+    (result, _) = race("--deleting policies/P-1", operation, ["apply s", "prune s"])
+    expect result.exit_code == 0 and result.stdout.ends_with("\nstop before policies-4\n")
   })
 }
 

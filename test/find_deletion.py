@@ -1,0 +1,66 @@
+#!/usr/bin/env python3
+"""Has the built program find deletions in a long backlog, alone and beside a busy run.
+
+The backlog has 20,000 changes, or as many as the first argument says.
+"""
+import json
+import os
+import subprocess
+import sys
+import time
+
+PROGRAM = os.environ["PROGRAM"]
+COUNT = int(sys.argv[1]) if len(sys.argv) > 1 else 20_000
+
+
+def run(*arguments):
+    return subprocess.check_output([PROGRAM, *arguments], text=True, timeout=120)
+
+
+def stop(records):
+    began = time.monotonic()
+    printed = run("stop", "s", *(f"--deleting={record}" for record in records))
+    print(f"finding {len(records)} took {time.monotonic() - began:.2f} s")
+    return [line.removeprefix("stop before ") for line in printed.splitlines()[2:]]
+
+
+def ship(stream, number, year=2020, **writes):
+    change = {"stream": stream, "number": number, "time": f"{year}-01-01T00:00:00Z", "needs": {}, **writes}
+    with open(f"s/inbox/{stream}-{number}.json", "w") as file:
+        json.dump(change, file)
+
+
+def files():
+    paths = (f"{folder}/{name}" for folder, _, names in os.walk("s") for name in names)
+    return {path: os.stat(path).st_ctime_ns for path in paths if path != "s/state.json"}
+
+
+run("init", "s")
+ship("claims", 1, put={"C-0": 0})
+run("apply", "s")
+for number in range(2, COUNT + 1):
+    ship("claims", number, put={"C-1": number}, delete=[f"C-{number}"])
+ship("claims", COUNT + 1, year=2999, delete=["C-0"])
+
+# Neither a pipe nor a huge file holds up the search.
+os.mkfifo("s/inbox/policies-1.json")
+with open("s/inbox/policies-2.json", "w") as huge:
+    huge.truncate(1 << 40)
+ship("policies", 3, delete=[f"P-{number}" for number in range(10 * COUNT)])
+
+# Many records are found in one pass, which leaves every file but the state as it was.
+before = files()
+numbers = range(COUNT, 1, -1)[:50_000]
+assert stop([f"claims/C-{number}" for number in numbers]) == [f"claims-{number}" for number in numbers]
+run("resume", "s")
+assert stop([f"policies/P-{10 * COUNT - 1}"]) == ["policies-3"]
+assert files() == before
+
+with subprocess.Popen(["timeout", "120", PROGRAM, "run", "s"], stderr=subprocess.DEVNULL) as daemon:
+    try:
+        while not os.path.exists("s/records/claims/C-1.json"):
+            assert daemon.poll() is None
+            time.sleep(0.01)
+        assert stop(["claims/C-0"]) == ["policies-3", f"claims-{COUNT + 1}"]
+    finally:
+        daemon.terminate()
