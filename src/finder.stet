@@ -1,7 +1,8 @@
 // Finds the waiting changes that would delete certain records.
 import error
+import io
 import system
-import ./changes { Key, RecordId }
+import ./changes { Change, Key, RecordId }
 import ./inbox { Inbox }
 import ./store { Store }
 import ./streams { ChangeId, Stream }
@@ -9,6 +10,20 @@ import ./streams { ChangeId, Stream }
 // Returns the first unapplied change that deletes each record, in the records' order. It takes no
 // lock, so the standby may pass one of them meanwhile.
 pub fn first_deletions(standby: Store, records: [RecordId]) -> List<ChangeId> {
+  claim never uses files except [files.read]
+  claim never uses io.lock
+
+  // Each record gets a waiting change of its stream that deletes it, and no earlier one does.
+  claim if succeeds {
+    result.size == records.size
+      and last Inbox.unapplied returned waiting
+      and every at, record in records { is_first(result[at], record, waiting) }
+  }
+
+  claim before Inbox.unapplied(_, applied) {
+    last Store.load returned current and applied == current.applied
+  }
+
   current = standby.load()
   current.check_is_standby()
   files = Inbox.open(standby.inbox_folder())
@@ -16,8 +31,10 @@ pub fn first_deletions(standby: Store, records: [RecordId]) -> List<ChangeId> {
 
   var found = Map<RecordId, ChangeId>()
   for stream in Stream.all {
+    invariant every record, id in found { is_first(id, record, waiting) }
+
     keys = records.filter(record => record.stream == stream).map(record => record.key)
-    for key, id in search(files, waiting.filter(id => id.stream == stream), Set.of(keys)) {
+    for key, id in search(files, waiting, stream, Set.of(keys)) {
       found[RecordId { stream, key }] = id
     }
   }
@@ -28,17 +45,93 @@ pub fn first_deletions(standby: Store, records: [RecordId]) -> List<ChangeId> {
   })
 }
 
-// Returns the first of these changes to delete each key. The deletion may be coming due, so it
-// reads no further than it has to.
-fn search(files: Inbox, ids: [ChangeId], take wanted: Set<Key>) -> Map<Key, ChangeId> {
+// Returns the first waiting change of a stream to delete each key. The deletion may be coming due,
+// so it reads no further than it has to.
+fn search(
+  files: Inbox,
+  waiting: [ChangeId],
+  stream: Stream,
+  take wanted: Set<Key>,
+) -> Map<Key, ChangeId> {
+  proved require every at in 0..waiting.size, later in at..waiting.size {
+    waiting[at].number <= waiting[later].number
+  }
+
+  claim if succeeds {
+    every key, id in result { is_first(id, RecordId { stream, key }, waiting) }
+  }
+
+  // It only comes back without a key if it has asked for every one of the stream's files.
+  claim if succeeds {
+    every key in old wanted {
+      result.has(key) or every id in waiting { id.stream != stream or was_sparing(id, key) }
+    }
+  }
+
   var found = Map<Key, ChangeId>()
-  for id in ids {
+  for at, id in waiting {
+    invariant every key in wanted {
+      every done in 0..at {
+        waiting[done].stream != stream or was_sparing(waiting[done], key)
+      }
+    }
+
+    invariant every key in old wanted { wanted.has(key) or found.has(key) }
+    invariant every key, first in found { is_first(first, RecordId { stream, key }, waiting) }
+
     if wanted.is_empty() { break }
+    if id.stream != stream { continue }
     :whole(change, _) = files.read(id) else continue
-    for write in change.writes {
-      if write.value is none and wanted.swap_remove(write.key) { found[write.key] = id }
+    deleted = deleted_by(change, wanted)
+    spec had = wanted
+    for key in deleted {
+      invariant every other: Key {
+        wanted.has(other) == (had.has(other) and (not deleted.has(other) or _rest.has(other)))
+      }
+
+      found[key] = id
+      wanted.swap_remove(key)
     }
   }
 
   found
+}
+
+// Returns those of the keys that a change deletes.
+fn deleted_by(change: Change, keys: Set<Key>) -> Set<Key> {
+  claim every key: Key { result.has(key) == (keys.has(key) and deletes(change, key)) }
+
+  var deleted = Set<Key>()
+  for write in change.writes {
+    if write.value is none and keys.has(write.key) { deleted.add(write.key) }
+  }
+
+  deleted
+}
+
+spec fn is_first(id: ChangeId, record: RecordId, waiting: [ChangeId]) -> Bool {
+  waiting.has(id)
+    and id.stream == record.stream
+    and was_deleting(id, record.key)
+    and every other in waiting {
+      if other.stream == id.stream and other.number < id.number { was_sparing(other, record.key) }
+    }
+}
+
+spec fn deletes(change: Change, key: Key) -> Bool {
+  any write in change.writes { write.key == key and write.value is none }
+}
+
+// The change's file was read, and it deletes the key.
+spec fn was_deleting(id: ChangeId, key: Key) -> Bool {
+  any Inbox.read(_, asked) returned reading {
+    asked == id and reading is :whole(change, _) and deletes(change, key)
+  }
+}
+
+// The change's file was asked for, and was missing or damaged, or doesn't delete the key.
+spec fn was_sparing(id: ChangeId, key: Key) -> Bool {
+  any Inbox.read(_, asked) returned reading {
+    asked == id and not (reading is :whole(change, _) and deletes(change, key))
+  }
 }

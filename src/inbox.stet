@@ -91,6 +91,24 @@ pub fn Inbox.survey(self, applied: Point) -> Survey {
 
 // Returns the changes beyond a point that have a file, lowest numbers first. It reads none of them.
 pub fn Inbox.unapplied(self, applied: Point) -> List<ChangeId> {
+  claim if succeeds {
+    any io.Folder.list_names(_, _) returned names {
+      every name in names {
+        if changes.id_of_file(name) is some(id) and not applied.includes(id) { result.has(id) }
+      }
+    }
+  }
+
+  claim if succeeds {
+    every id in result { not applied.includes(id) }
+  }
+
+  claim if succeeds {
+    every at in 0..result.size, later in at..result.size {
+      result[at].number <= result[later].number
+    }
+  }
+
   @folder.list_names()
     .filter_map(name => changes.id_of_file(name))
     .filter(id => not applied.includes(id))

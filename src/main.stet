@@ -191,6 +191,15 @@ fn Stop.orders(self) -> List<StopOrder> {
 }
 
 fn stop(standby: Store, options: Stop) {
+  // It changes nothing but the state, and that only once, when every search has succeeded.
+  claim never uses files except [files.read, Store.stop]
+  claim Store.stop.calls.size <= 1
+  claim before Store.stop(_, given) {
+    options.deleting.is_empty()
+      or (last finder.first_deletions returned found
+        and given == found.map(first => StopOrder.before(first)))
+  }
+
   orders = if options.deleting.is_empty() {
     options.orders()
   } else {
@@ -260,6 +269,14 @@ fn perform(command: Command) -> u8 {
     last Store.stop returned saved
       and (every first in options.before { saved.stops.has(:before(first)) })
       and (every limit in options.at { saved.stops.has(:at(limit)) })
+  }
+
+  // For `--deleting`, that's an order before each change that the search found.
+  claim if succeeds and command is :stop(_, options) and not options.deleting.is_empty() {
+    last finder.first_deletions(_, records) returned found
+      and records == options.deleting
+      and last Store.stop returned saved
+      and every first in found { saved.stops.has(:before(first)) }
   }
 
   // With no option, those are orders that hold every stream where it is.
