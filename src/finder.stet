@@ -4,6 +4,7 @@ import io
 import system
 import ./changes { Change, Key, RecordId }
 import ./inbox { Inbox }
+import ./state { State }
 import ./store { Store }
 import ./streams { ChangeId, Stream }
 
@@ -20,6 +21,18 @@ pub fn first_deletions(standby: Store, records: [RecordId]) -> List<ChangeId> {
       and every at, record in records { is_first(result[at], record, waiting) }
   }
 
+  // A promotion or a failed read apart, it only gives up if no waiting change deletes one of the
+  // records.
+  claim succeeds
+    or Store.load failed _
+    or State.check_is_standby failed _
+    or Inbox.open failed _
+    or Inbox.unapplied failed _
+    or search failed _
+    or any Inbox.unapplied(_, _) returned waiting {
+      any record in records { is_spared(record, waiting) }
+    }
+
   claim before Inbox.unapplied(_, applied) {
     last Store.load returned current and applied == current.applied
   }
@@ -30,7 +43,11 @@ pub fn first_deletions(standby: Store, records: [RecordId]) -> List<ChangeId> {
   waiting = files.unapplied(current.applied)
 
   var found = Map<RecordId, ChangeId>()
-  for stream in Stream.all {
+  for at, stream in Stream.all {
+    invariant every record in records {
+      Int(record.stream) >= at or found.has(record) or is_spared(record, waiting)
+    }
+
     invariant every record, id in found { is_first(id, record, waiting) }
 
     keys = records.filter(record => record.stream == stream).map(record => record.key)
@@ -64,7 +81,7 @@ fn search(
   // It only comes back without a key if it has asked for every one of the stream's files.
   claim if succeeds {
     every key in old wanted {
-      result.has(key) or every id in waiting { id.stream != stream or was_sparing(id, key) }
+      result.has(key) or is_spared(RecordId { stream, key }, waiting)
     }
   }
 
@@ -116,6 +133,10 @@ spec fn is_first(id: ChangeId, record: RecordId, waiting: [ChangeId]) -> Bool {
     and every other in waiting {
       if other.stream == id.stream and other.number < id.number { was_sparing(other, record.key) }
     }
+}
+
+spec fn is_spared(record: RecordId, waiting: [ChangeId]) -> Bool {
+  every id in waiting { id.stream != record.stream or was_sparing(id, record.key) }
 }
 
 spec fn deletes(change: Change, key: Key) -> Bool {
