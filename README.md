@@ -48,6 +48,7 @@ policies-2: made 2026-05-04T09:30:00.000Z, puts 0, deletes 1, held by a stop ord
 | `stop DIR` | Holds every stream where it is. |
 | `stop DIR --before claims-7` | Holds that change, those after it in its stream, and all that need them. |
 | `stop DIR --at 2027-03-01T09:30:00Z` | The same, for every change made at or after that time. |
+| `stop DIR --deleting policies/P-1` | Finds the first unapplied change that deletes that record, and stops before it. |
 | `resume DIR` | Lifts every stop order. |
 | `limit DIR --deletes 100` | Holds a stream at any change that takes it over 100 deletions in an hour. |
 | `limit DIR --off` | Removes that limit, and forgets its tallies and approvals. |
@@ -55,7 +56,11 @@ policies-2: made 2026-05-04T09:30:00.000Z, puts 0, deletes 1, held by a stop ord
 | `promote DIR` | Makes the copy the main one for good, and lists the unapplied changes and the gaps. Run again, it prints the same list. |
 | `prune DIR` | Removes the inbox's files that have been applied. No other command changes the inbox. |
 
-`stop` takes `--before` any number of times, or `--at` any number of times, and each is a stop order. They're saved all together or not at all: if the standby has passed one, the message names it and none is saved.
+`stop` takes one of `--before`, `--at` and `--deleting` any number of times, and each is a stop order. They're saved all together or not at all: if the standby has passed one, the message names it and none is saved.
+
+`--deleting` looks in that stream's unapplied changes for a `delete` with exactly that key, and saves an ordinary order, such as `stop before policies-4`. It makes no difference whether the change is due, held or approved, or whether the record exists. If there's no such change for one of the records, it saves nothing and exits with 1, naming the first such record: `no waiting change deletes policies/P-1`.
+
+**The search goes past missing and damaged files, and the order doesn't hold those.** If `status` shows one before the order, it may delete the record too once it lands or is mended. To be safe, give `stop --before` for that change as well.
 
 To correct a mistaken change, stop it, replace its file, and then resume.
 
@@ -111,6 +116,14 @@ Turning a file's name and JSON into a change is only tested, and so is when `run
 
 An approval keeps a SHA-256 digest in place of the list, so this assumes that no two lists share one. Working out that digest is only tested. So are `approve`'s refusal of a missing or damaged file, that it leaves none of its range out, the number that it prints, and the exit code 4.
 
+**Proved, of `stop --deleting`:**
+- For each record, it finds a change of that stream whose file it read, and that deletes that key. The change was unapplied when the search began. Every earlier unapplied one in the inbox's listing was asked for, and was missing or damaged or doesn't delete the key.
+- Apart from a promotion, or trouble reading the state or the inbox, the search only gives up if none of those changes deletes one of the records.
+- It only succeeds once it has saved an order before each change that it found. They're the orders that `--before` would give, in the records' order.
+- The search only reads, and the command changes no file but the state.
+
+Reading a record's name, and which record a refusal names, are only tested.
+
 **Proved, of the record files:**
 - A commit holds the writes of just the changes that it passes, in each stream's order. They're saved in the state before they're made.
 - A commit or a recovery gives each of those records its last write, and no other. It then syncs the files and their folders, and only after that does the state forget the writes.
@@ -119,7 +132,7 @@ That each record has a file of its own, and that the lock keeps other runs out m
 
 **Proved, of the state:**
 - Only `init` makes a state, and it replaces no file. Every other save carries on from the state that it read: the delay is the same, no position goes back, and a promotion stays, with the positions frozen. Only `resume` lifts a stop order.
-- One command's stop orders are refused just when the standby has passed one of them or been promoted, and then none is added. Otherwise all of them are, in one update of the state, before `stop` succeeds. With no option, they hold every stream where it is.
+- Once a command has its stop orders, they're refused just when the standby has passed one of them or been promoted, and then none is added. Otherwise all of them are, in one update of the state, before `stop` succeeds. With no option, they hold every stream where it is.
 - `promote` only succeeds once a promotion has been saved, in a state that has no commit left to finish. Its list is worded for that very state.
 - It asks for the lock on records/ for at most a tenth of a second at a time, and only asks again if the state that it has just read has a commit to finish. That it gets its turn beside a busy `run` is only tested.
 - The state's JSON reads back as the same state.
@@ -139,5 +152,7 @@ The tests run the whole program on a simulated machine with kills, power losses,
 **Checked at run time:** a change file that's too large, cut short, misnamed or malformed counts as a gap, and a state file that's malformed or past its own stop order is refused. Neither has a checksum, so damage that leaves valid JSON isn't noticed.
 
 On one small machine, a backlog of 300,000 changes was applied in about 40 s and 13 MB, and a stop order in the middle of it took 20 ms. A change of 256 MiB takes about 1.5 GB of memory to apply if its records have 1 KB each, and 1 to 2.5 GB if it has just one. With tens of millions of tiny writes, just reading it takes about 7.5 GB. Changes that have to go together are held in memory together.
+
+`stop --deleting` searched 300,000 changes in about 0.6 s and 30 MB, or 1.3 s beside a busy `run`. Finding 50,000 records in them took 2 s. It reads one change at a time, and one of nearly 256 MiB with 24 million deletions took 2.2 s and 2.5 GB.
 
 With a deletion limit, the state grows by about 60 bytes for each approved change that's waiting, and 50 for each counting change in a stream's last hour. Every commit saves it again. A backlog of 300,000 single deletions that took 3 s with no limit took 15 s under a high one, and 26 s and 170 MB when all of them were approved. A stop order then took 0.1 s.
