@@ -192,7 +192,7 @@ fn Stop.orders(self) -> List<StopOrder> {
 
 fn stop(standby: Store, options: Stop) {
   // It changes nothing but the state, and that only once, when every search has succeeded.
-  claim never uses files except [files.read, Store.stop]
+  claim never uses files except [files.read, Store.update]
   claim Store.stop.calls.size <= 1
   claim before Store.stop(_, given) {
     options.deleting.is_empty()
