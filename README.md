@@ -96,12 +96,14 @@ So the record files can lag during a commit, or after a crash. `run`, `apply`, `
 ## How sure it is
 The proofs are about one run of the program. They take the file system's answers and the clock as they come, and say nothing about crashes, other runs, or whether a command ever ends.
 
+**That `stop`, `limit` and `approve` save their work before they succeed is only tested.** The proofs below say how each one changes the state, but not that the change reaches the disk.
+
 **Proved, of what's applied:**
 - A commit never crosses a gap, and includes all that each of its changes needs.
-- It includes no change that a stop order forbids, and none made after its cutoff. In every command, that's a reading of the clock less the standby's delay, or less the one given to `apply --delay`.
+- It includes no change that a stop order forbids, and none that's younger than the standby's delay, or than the one given to `apply --delay`.
 - It's made from changes that were read from the inbox, and goes as far as they allow.
-- It's only made if the state is the same as before those files were read, and lifting a stop order always leaves a trace in the state.
-- `apply`, and each round of `run`, only ends well once every further point is ruled out by a file that it asked for: one that was missing, unreadable, malformed, too young, stopped or over the deletion limit, or that needs more. So no file that it left unread could have made a difference.
+- It's only made if the state hasn't changed since before those files were read. A stop order that came and went counts as a change.
+- Unless it fails, `apply` goes as far as it can, and so does each round of `run`. Any further commit would take a change that it found to be missing, damaged, not yet due, stopped or over the deletion limit, or would leave out something that a change needs.
 - A change file is only read with a limit of 256 MiB. One that's over it counts as damaged, and doesn't make the read fail.
 - Once `run` has read the state, it never exits with a file error. That it keeps going until a signal, a promotion or a damaged or missing state is only tested.
 
@@ -112,17 +114,17 @@ Turning a file's name and JSON into a change is only tested, and so is when `run
 - Where a commit ends makes no difference to which later changes are over the limit, though the state only keeps each stream's last hour.
 - One change with more than N deletions is only applied if the digest of its `delete` list is the one that's approved.
 - `approve` only approves digests of files that it read, in that stream and up to that change. Each takes the place of that change's earlier approval, and no other approval or tally changes.
-- `limit` only succeeds once it has saved its N, or that there's no limit. No other command changes N, and a new N keeps the tallies and approvals.
+- `limit` sets N as given, or removes the limit. No other command changes N, and a new N keeps the tallies and approvals.
 
 An approval keeps a SHA-256 digest in place of the list, so this assumes that no two lists share one. Working out that digest is only tested. So are `approve`'s refusal of a missing or damaged file, that it leaves none of its range out, the number that it prints, and the exit code 4.
 
 **Proved, of `stop --deleting`:**
-- For each record, it finds a change of that stream whose file it read, and that deletes that key. The change was unapplied when the search began. Every earlier unapplied one in the inbox's listing was asked for, and was missing or damaged or doesn't delete the key.
-- Apart from a promotion, or trouble reading the state or the inbox, the search only gives up if none of those changes deletes one of the records.
-- It only succeeds once it has saved an order before each change that it found. They're the orders that `--before` would give, in the records' order.
+- For each record, it finds the first change of that stream to delete the key, among the files that it can read. It looks at those that were unapplied and in the inbox when the search began.
+- Once it has been through those files, the search only gives up if there's a record that none of them deletes.
+- Its orders are those that `--before` would give for the changes that it found, in the records' order.
 - The search only reads, and the command changes no file but the state.
 
-Reading a record's name, and which record a refusal names, are only tested.
+The search passes over a file that's missing or damaged, or that's applied and pruned before it gets there. **So an order doesn't prove that the record is safe:** that file may delete it too. That such a file doesn't make the search fail is only tested. So are reading a record's name, and which record a refusal names.
 
 **Proved, of the record files:**
 - A commit holds the writes of just the changes that it passes, in each stream's order. They're saved in the state before they're made.
@@ -132,7 +134,7 @@ That each record has a file of its own, and that the lock keeps other runs out m
 
 **Proved, of the state:**
 - Only `init` makes a state, and it replaces no file. Every other save carries on from the state that it read: the delay is the same, no position goes back, and a promotion stays, with the positions frozen. Only `resume` lifts a stop order.
-- Once a command has its stop orders, they're refused just when the standby has passed one of them or been promoted, and then none is added. Otherwise all of them are, in one update of the state, before `stop` succeeds. With no option, they hold every stream where it is.
+- Once a command has its stop orders, they're refused just when the standby has passed one of them or been promoted, and then none is added. Otherwise all of them are added, and the state is saved at most once. With no option, they hold every stream where it is.
 - `promote` only succeeds once a promotion has been saved, in a state that has no commit left to finish. Its list is worded for that very state.
 - It asks for the lock on records/ for at most a tenth of a second at a time, and only asks again if the state that it has just read has a commit to finish. That it gets its turn beside a busy `run` is only tested.
 - The state's JSON reads back as the same state.
