@@ -49,3 +49,51 @@ README.md or NOTES.md names each of these gaps. Those that the owner has settled
 - 50,000 stop orders over 250,000 changes. That's slow but bearable: `status` and `promote` took 11 s and `apply` 20 s, where `status` and `apply` take 3 s with no orders.
 
 Power cuts, a full disk and other users weren't tried.
+
+## 2027-01-08, of 98884de
+Two more bugs, both seen in the built program. The code hasn't changed since the review above, so its two still stand.
+
+### 1. A held standby can load a whole backlog into memory, and `run` dies of it
+Every change here is due:
+
+| Change | Needs | Contents |
+|-|-|-|
+| claims-1 | nothing | a mistaken deletion, held by `stop --before claims-1` |
+| policies-1 to policies-3000 | claims-1 | 1,000 puts of 1 KB each, so 3 GB in all |
+| payments-1 | policies-3000 | one small put |
+
+Run `apply DIR` or `run DIR`.
+
+- **Right answer:** all three streams wait for claims-1, in little memory, and `run` keeps going. No two of these changes have to go together, which is the only case in which README.md says that they're held in memory together. Without payments-1, `apply` gives its answer at once, in 17 MB. Once claims-1 is let through, the whole backlog is applied in 39 MB.
+- **What it did:** `apply` took 5.6 s and 3.2 GB to apply nothing. Given 2 GiB (`prlimit --data=2147483648`), both `apply` and `run` printed `stopped: Memory` and exited with 102, and a restarted `run` did so again. So the standby goes down while it's holding a mistake, and nothing is running when the operator resumes.
+
+It's the same if claims-1 is just late, with no stop order. With enough memory, the waiting `run` peaked at 3.2 GB and used 16 s of processor time in 40 s. A million small changes in place of the 3,000 took 21 s and 227 MB.
+
+### 2. An approved mass deletion takes minutes to apply, where seconds would do
+policies-1 to policies-N are all due, and each deletes one key and needs nothing. Run `limit DIR --deletes 100`, `approve DIR policies-N` and `apply DIR`.
+
+| N | `apply` with no limit | `apply` once approved |
+|-|-|-|
+| 100,000 | 1.3 s | 5.8 s |
+| 300,000 | 4.1 s | 44 s |
+| 1,000,000 | 12 s | 504 s |
+
+- **Right answer:** well under a minute for the last row, where `approve` reads all the files in 6 s. A mass deletion that comes as many small changes is what the limit and approvals are for.
+- **What it did:** it reached the right positions, in over 8 minutes. README.md gives the cost at 300,000, but not that it grows with the square of N.
+
+### For the owner to decide
+- **`promote` succeeds when a stream's whole folder of records is gone.** Apply two changes, remove records/policies, and promote. It printed `applied policies-2 claims-0 payments-0` and exited with 0, and a promotion can't be undone. `status` said nothing either, though `export` fails there. Checksums were ruled out, but should `promote` refuse this, as it does a missing inbox? See NOTES.md's rule 13.
+- **A busy `run` can go on committing long after `promote` was given.** With 60 due changes of 100 MB each, `promote` took about 6 s and let at most one more through in 9 tries of 14. In the other five, 12 to 38 more were applied, and it took up to 20 s. There was no export, which is the only such case that NOTES.md names. The positions that it printed included them, but a mistake among them would have arrived. Should `promote` hold the streams first, or README.md say to give `stop` before it?
+- **inbox/, records/ and a stream's folder can't be links to another disk.** That's refused, but the message tells the operator to edit package.stet, and README.md doesn't mention it. If records/policies is moved behind a link later, `apply` saves a commit that it can't finish, and `promote` is refused. Should such links work, or be described?
+
+### Also tried, with no bug found
+- 6,237 runs that each failed a system call with a disk error or a full disk, or killed the program at it. They went through the file calls of `apply`, `promote`, `export`, `stop`, `limit`, `approve`, `prune` and `status`, some during recovery. No run succeeded with a wrong answer or state, no failed sync was ignored, and the records always agreed with the positions afterward.
+- The order of real writes, syncs and renames in `init`, `apply`, `stop`, `prune` and `promote`, read for what a power cut could undo.
+- Recovery from a kill in a commit of 256 MB, and in one of 5 million deletions. It takes no more memory than the commit did.
+- `stop` beside a `run` with a million approvals, which took under a second.
+- 40 rounds of 18 commands at once beside `run`, and then four promotions at once. No order or approval was lost.
+- A state file cut short at each byte, `export` into its own standby, a standby inside another, and odd folder names and keys.
+- Links, folders and pipes in place of records, a leased change file, `nohup`, and output or a log on a full disk.
+- Values with 3 million fields or 100 MB of escapes, wrongly typed fields, and 60 odd command lines.
+
+Disk errors were injected with strace. Real power cuts, a disk that's really full, and other users weren't tried.
