@@ -223,7 +223,40 @@ test "a search isn't upset when earlier changes are applied and pruned under it"
   })
 }
 
-test "a standby with a backlog has its deletions stopped by their records" {
+test "a deletion that's applied and pruned under the search makes it too late" {
+  run_as_written()  // Other tests damage the inputs of these commands.
+  operation = each(1..=60)
+  later = each(none, some(`"P-1"`), some(`"P-2"`))
+  with_standby(() => {
+    ship("policies-1", put: `"P-1":1`)
+    _ = apply()
+    ship("policies-2", delete: `"P-1"`)
+    if later is some(delete) { ship("policies-3", at: "23:00", delete: delete) }
+
+    (result, _) = race("--deleting policies/P-1", operation, ["apply s", "prune s"])
+    if record("policies/P-1") is not none {
+      expect result.exit_code == 0 and result.stdout.ends_with("\nstop before policies-2\n")
+    } else if operation > operations_to_load {
+      expect result == too_late("policies-2") and not output_of("status s").contains("stop")
+    } else if later == `"P-1"` {
+      expect result.exit_code == 0 and result.stdout.ends_with("\nstop before policies-3\n")
+    } else {
+      expect result == refusal("no waiting change deletes policies/P-1")
+    }
+  })
+}
+
+// A commit that comes before one of a stop's first few file operations comes before it began.
+const operations_to_load = 1
+
+fn too_late(change: Str) -> CommandResult {
+  refusal(
+    "the order to stop before {change} is too late, so no order was saved. "
+      + "With no option, stop holds the standby here"
+  )
+}
+
+fn with_one_change_in_each_stream(story: fn()) {
   scene.on_empty_machine(() => {
     write_file(
       "s/state.json",
@@ -231,9 +264,66 @@ test "a standby with a backlog has its deletions stopped by their records" {
         + `"newest":"2026-05-04T09:02:00.000Z","stops":[],"resumes":0,"unfinished":[]}`,
     )
     write_file("s/records/policies/P-1.json", `{"holder":"Ada"}`)
-    write_file("s/records/policies/P-10.json", `{"holder":"Bo"}`)
     write_file("s/records/claims/C-1.json", `{"cents":100}`)
     write_file("s/records/payments/Y-1.json", `{"cents":100}`)
+    story()
+  })
+}
+
+test "a deletion that lands in a gap after the search is stopped too" {
+  with_one_change_in_each_stream(() => {
+    made = "2026-05-04T09:10"
+    land("policies-2", made, `"needs": {}, "put": {"P-2": {"holder": "Bo"}}`)
+    land("policies-5", made, `"needs": {}, "delete": ["P-1"]`)
+    write_file("s/inbox/claims-2.json", `{"stream": "claims", "num`)
+    land("claims-3", made, `"needs": {}, "delete": ["C-1"]`)
+    land("payments-2", made, `"needs": {}, "delete": ["Y-1"]`)
+    land("payments-4", made, `"needs": {}, "put": {"Y-4": {"cents": 400}}`)
+
+    state =
+      "standby, 3600s behind\napplied policies-1 claims-1 payments-1\nstop before policies-3\n"
+    expect run_command("stop s --deleting policies/P-1") == CommandResult {
+      exit_code: 0,
+      stdout: state,
+      stderr: "policies-5 deletes policies/P-1, but the order is before policies-3, "
+        + "which is missing or damaged and may delete it too\n",
+    }
+
+    expect_refusal(
+      "--deleting payments/Y-1 --deleting claims/C-9",
+      "no waiting change deletes claims/C-9, but claims-2 is missing or damaged",
+    )
+    expect run_command("stop s --deleting claims/C-1 --deleting payments/Y-1") == CommandResult {
+      exit_code: 0,
+      stdout: "{state}stop before claims-2\nstop before payments-2\n",
+      stderr: "claims-3 deletes claims/C-1, but the order is before claims-2, "
+        + "which is missing or damaged and may delete it too\n",
+    }
+
+    land("policies-3", made, `"needs": {}, "delete": ["P-1"]`)
+    land("claims-2", made, `"needs": {}, "delete": ["C-1"]`)
+    expect output_of("apply s") == """
+      applied policies-2 claims-1 payments-1
+      policies: waiting for policies-3, which is held by a stop order
+      claims: waiting for claims-2, which is held by a stop order
+      payments: waiting for payments-2, which is held by a stop order
+
+      """
+
+    expect output_of("export s") == """
+      \{"applied":\{"policies":2,"claims":1,"payments":1}}
+      \{"stream":"policies","key":"P-1","value":\{"holder":"Ada"}}
+      \{"stream":"policies","key":"P-2","value":\{"holder":"Bo"}}
+      \{"stream":"claims","key":"C-1","value":\{"cents":100}}
+      \{"stream":"payments","key":"Y-1","value":\{"cents":100}}
+
+      """
+  })
+}
+
+test "a standby with a backlog has its deletions stopped by their records" {
+  with_one_change_in_each_stream(() => {
+    write_file("s/records/policies/P-10.json", `{"holder":"Bo"}`)
     land("policies-2", "2026-05-04T09:10", `"needs": {}, "put": {"P-1": {"holder": "Ada Lee"}}`)
     land("policies-3", "2026-05-04T09:20", `"needs": {}, "delete": ["P-10"]`)
     land("policies-4", "2026-05-04T09:30", `"needs": {}, "delete": ["P-3", "P-1"]`)
