@@ -6,7 +6,7 @@ import ./changes { Change, Key, RecordId }
 import ./inbox { Inbox }
 import ./state { State }
 import ./store { Store }
-import ./streams { ChangeId, Stream }
+import ./streams { ChangeId, Point, Stream }
 
 // Returns the first unapplied change that deletes each record, in the records' order. It takes no
 // lock, so the standby may pass one of them meanwhile.
@@ -19,6 +19,13 @@ pub fn first_deletions(standby: Store, records: [RecordId]) -> List<ChangeId> {
     result.size == records.size
       and last Inbox.unapplied returned waiting
       and every at, record in records { is_first(result[at], record, waiting) }
+  }
+
+  // An order before that change leaves the record safe.
+  claim if succeeds { Store.load.calls.size == 1 }
+  claim if succeeds {
+    last Store.load returned began
+      and every at, record in records { is_safe_before(result[at], record, began.applied) }
   }
 
   // A promotion or a failed read apart, it only gives up if no waiting change deletes one of the
@@ -124,6 +131,18 @@ fn deleted_by(change: Change, keys: Set<Key>) -> Set<Key> {
   }
 
   deleted
+}
+
+// `first` is in the record's stream. Each change of that stream after `applied` and before `first`
+// has been read whole, and doesn't delete the record.
+pub spec fn is_safe_before(first: ChangeId, record: RecordId, applied: Point) -> Bool {
+  first.stream == record.stream and every id: ChangeId {
+    if id.stream == first.stream and id.number < first.number and not applied.includes(id) {
+      any Inbox.read(_, asked) returned reading {
+        asked == id and reading is :whole(change, _) and not deletes(change, record.key)
+      }
+    }
+  }
 }
 
 spec fn is_first(id: ChangeId, record: RecordId, waiting: [ChangeId]) -> Bool {

@@ -191,6 +191,19 @@ fn Stop.orders(self) -> List<StopOrder> {
 }
 
 fn stop(standby: Store, options: Stop) {
+  // The records are safe from every change that was unapplied before it looked in the inbox.
+  claim before Inbox.open(_) { Store.load returned _ }
+  claim if succeeds and not options.deleting.is_empty() {
+    Store.load.calls.size == 1
+      and last Store.load returned began
+      and last Store.stop returned saved
+      and every record in options.deleting {
+        any order in saved.stops {
+          order is :before(first) and finder.is_safe_before(first, record, began.applied)
+        }
+      }
+  }
+
   // It changes nothing but the state, and that only once, when every search has succeeded.
   claim never uses files except [files.read, Store.update]
   claim Store.stop.calls.size <= 1
