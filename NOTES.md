@@ -1,7 +1,7 @@
 # Notes
 
 ## Open questions
-- Should `stop --deleting` hold a stream at a missing or damaged file that comes before the deletion that it finds? That file may turn out to delete the record too, and the order wouldn't hold it. The ticket asks for an order before the change that's found, so that's what is saved, and it's all that the option forbids under rule 8.
+None.
 
 ## Rules that must always hold
 1. No change is applied ahead of one that it needs, or across a gap in its stream.
@@ -22,6 +22,7 @@
 16. What the limit holds doesn't depend on how the work was split into commits, or on any crash, restart or prune.
 17. An order that `stop --deleting` saves is listed, kept and lifted just like one from `--before`.
 18. The search for a deletion changes no record and no file in the inbox.
+19. Once `stop --deleting` succeeds, no change that was unapplied when it began deletes that record until `resume`, unless a whole file before the order is replaced.
 
 ## Other rules
 - A change's age runs from the time that the main copy wrote in its file, by the standby's clock. So a file that arrives over an hour late is due at once, and a standby whose clock is set forward applies changes early.
@@ -35,7 +36,8 @@
 - A stop order, a limit, an approval or a promotion only counts once its command has exited with 0. On a full disk none can be saved, and nor can a commit.
 - Stop orders add up, so a later one never loosens an earlier one. No two of `--at`, `--before` and `--deleting` can be given together.
 - `stop --deleting` is refused if the inbox is missing, or a file that it has to read gives a disk error. After a promotion it says so, whether or not a change deletes the record.
-- It may not see a file that lands or is replaced while it's searching. A change that's applied and pruned before the search gets to it is treated like one that was applied before the command, so the order is for the record's next deletion, if there is one.
+- It begins when it reads the state, and may not see a file that lands or is replaced after that. A change that it didn't see counts as a gap if the standby has passed it, even at the end of a stream.
+- If a gap of one record has been passed and another record has no deletion, the message is "too late".
 - Each change has to be old enough itself. One that's dated far ahead holds its stream until then.
 - A file that hasn't been applied may be replaced or removed. But a commit that has already read it may use what it read, even after waiting for the lock. Withdrawing a change for certain takes a stop order: stop the change, replace or remove its file, and then resume. A file for a change that has been applied is ignored and can be pruned, whatever its contents or size.
 - A change file is damaged if it's larger than 256 MiB, has an unknown field, has no `needs`, both puts and deletes one key, may not be read, or isn't a regular file.

@@ -48,7 +48,7 @@ policies-2: made 2026-05-04T09:30:00.000Z, puts 0, deletes 1, held by a stop ord
 | `stop DIR` | Holds every stream where it is. |
 | `stop DIR --before claims-7` | Holds that change, those after it in its stream, and all that need them. |
 | `stop DIR --at 2027-03-01T09:30:00Z` | The same, for every change made at or after that time. |
-| `stop DIR --deleting policies/P-1` | Finds the first unapplied change that deletes that record, and stops before it. |
+| `stop DIR --deleting policies/P-1` | Finds the first unapplied change that deletes that record, and stops before it, or before an earlier gap. |
 | `resume DIR` | Lifts every stop order. |
 | `limit DIR --deletes 100` | Holds a stream at any change that takes it over 100 deletions in an hour. |
 | `limit DIR --off` | Removes that limit, and forgets its tallies and approvals. |
@@ -60,7 +60,12 @@ policies-2: made 2026-05-04T09:30:00.000Z, puts 0, deletes 1, held by a stop ord
 
 `--deleting` looks in that stream's unapplied changes for a `delete` with exactly that key, and saves an ordinary order, such as `stop before policies-4`. It makes no difference whether the change is due, held or approved, or whether the record exists. If there's no such change for one of the records, it saves nothing and exits with 1, naming the first such record: `no waiting change deletes policies/P-1`.
 
-**The search goes past missing and damaged files, and the order doesn't hold those.** If `status` shows one before the order, it may delete the record too once it lands or is mended. To be safe, give `stop --before` for that change as well.
+A *gap* is a change of that stream, unapplied when the command began, whose file is damaged, or goes before it's read, or is missing though a later one is there. It may turn out to delete the record too.
+- If there's a gap before the deletion, the order goes before the first gap. Standard error names that gap and the deleting change.
+- If no deletion is found, the message also names the first gap.
+- In either case, if the standby has passed that gap meanwhile, it saves nothing, says "too late" and exits with 1. The record may be gone.
+
+**Replacing a file that the search has already read can still delete the record,** if that change comes before the order.
 
 To correct a mistaken change, stop it, replace its file, and then resume.
 
@@ -121,10 +126,11 @@ An approval keeps a SHA-256 digest in place of the list, so this assumes that no
 **Proved, of `stop --deleting`:**
 - For each record, it finds the first change of that stream to delete the key, among the files that it can read. It looks at those that were unapplied and in the inbox when the search began.
 - Once it has been through those files, the search only gives up if there's a record that none of them deletes.
-- Its orders are those that `--before` would give for the changes that it found, in the records' order.
+- It gives one order for each record, in the records' order. That's before the change that it found, or before one that wasn't listed or couldn't be read.
+- If it succeeds, each change of the record's stream that was unapplied when it began is either held by an order, or was read whole and doesn't delete the record.
 - The search only reads, and the command changes no file but the state.
 
-The search passes over a file that's missing or damaged, or that's applied and pruned before it gets there. **So an order doesn't prove that the record is safe:** that file may delete it too. That such a file doesn't make the search fail is only tested. So are reading a record's name, and which record a refusal names.
+That the search only fails at a disk error is only tested. So are reading a record's name, the warning about a gap, and what a refusal says, including "too late" when no deletion is found.
 
 **Proved, of the record files:**
 - A commit holds the writes of just the changes that it passes, in each stream's order. They're saved in the state before they're made.

@@ -4,28 +4,35 @@ import io
 import system
 import ./changes { Change, Key, RecordId }
 import ./inbox { Inbox }
-import ./state { State }
+import ./state { Refusal, State }
 import ./store { Store }
 import ./streams { ChangeId, Point, Stream }
 
-// Returns the first unapplied change that deletes each record, in the records' order. It takes no
-// lock, so the standby may pass one of them meanwhile.
-pub fn first_deletions(standby: Store, records: [RecordId]) -> List<ChangeId> {
+// `deletion` is the first change that was seen to delete a record. `threat` is the first that may
+// delete it, which is an earlier one if that couldn't be read.
+pub data Finding { threat: ChangeId, deletion: ChangeId? }
+
+// Returns a finding for each record, in order, and fails unless each has a deletion. It takes no
+// lock, so the standby may pass a threat meanwhile.
+pub fn first_deletions(standby: Store, records: [RecordId]) -> List<Finding> {
   claim never uses files except [files.read]
   claim never uses io.lock
 
-  // Each record gets a waiting change of its stream that deletes it, and no earlier one does.
+  // Each record gets a waiting change of its stream that deletes it, and no earlier one does. Its
+  // threat is that change, or else a gap.
   claim if succeeds {
     result.size == records.size
       and last Inbox.unapplied returned waiting
-      and every at, record in records { is_first(result[at], record, waiting) }
+      and every at, record in records {
+        result[at].deletion is not none and is_right(result[at], record, waiting)
+      }
   }
 
-  // An order before that change leaves the record safe.
+  // An order before the threat leaves the record safe.
   claim if succeeds { Store.load.calls.size == 1 }
   claim if succeeds {
     last Store.load returned began
-      and every at, record in records { is_safe_before(result[at], record, began.applied) }
+      and every at, record in records { is_safe_before(result[at].threat, record, began.applied) }
   }
 
   // A promotion or a failed read apart, it only gives up if no waiting change deletes one of the
@@ -49,50 +56,68 @@ pub fn first_deletions(standby: Store, records: [RecordId]) -> List<ChangeId> {
   files = Inbox.open(standby.inbox_folder())
   waiting = files.unapplied(current.applied)
 
-  var found = Map<RecordId, ChangeId>()
+  var found = Map<RecordId, Finding>()
   for at, stream in Stream.all {
-    invariant every record in records {
-      Int(record.stream) >= at or found.has(record) or is_spared(record, waiting)
+    invariant every record in records { Int(record.stream) >= at or found.has(record) }
+    invariant every record, finding in found {
+      is_right(finding, record, waiting) and is_safe_before(finding.threat, record, current.applied)
     }
 
-    invariant every record, id in found { is_first(id, record, waiting) }
-
     keys = records.filter(record => record.stream == stream).map(record => record.key)
-    for key, id in search(files, waiting, stream, Set.of(keys)) {
-      found[RecordId { stream, key }] = id
+    for key, finding in search(files, current.applied, waiting, stream, Set.of(keys)) {
+      found[RecordId { stream, key }] = finding
     }
   }
 
-  records.map(record => {
-    found.get(record)
-      else fail error.other(system.unquoted_line("no waiting change deletes {record}"))
-  })
+  spared = records.first_where(record => found[record].deletion is none)
+    else return records.map(record => found[record])
+
+  // A record may have been lost to a gap meanwhile, and that's the more urgent news.
+  applied = standby.load().applied
+  for record in records {
+    Finding { threat, deletion } = found[record]
+    if deletion != threat and applied.includes(threat) { fail Refusal.too_late(:before(threat)) }
+  }
+
+  fail no_deletion(spared, found[spared].threat, waiting)
 }
 
-// Returns the first waiting change of a stream to delete each key. The deletion may be coming due,
-// so it reads no further than it has to.
+// `unread` is only a gap if the inbox had it or a later change. Otherwise the stream ends there.
+fn no_deletion(record: RecordId, unread: ChangeId, waiting: [ChangeId]) -> error.Error {
+  var message = "no waiting change deletes {record}"
+  if waiting.any(id => id.stream == unread.stream and id.number >= unread.number) {
+    message.add(", but {unread} is missing or damaged")
+  }
+
+  error.other(system.unquoted_line(message))
+}
+
+// Returns a finding for each of a stream's keys. A deletion may be coming due, so it reads no
+// further than it has to.
 fn search(
   files: Inbox,
+  applied: Point,
   waiting: [ChangeId],
   stream: Stream,
   take wanted: Set<Key>,
-) -> Map<Key, ChangeId> {
+) -> Map<Key, Finding> {
   proved require every at in 0..waiting.size, later in at..waiting.size {
     waiting[at].number <= waiting[later].number
   }
 
+  proved require every id in waiting { not applied.includes(id) }
   claim if succeeds {
-    every key, id in result { is_first(id, RecordId { stream, key }, waiting) }
-  }
-
-  // It only comes back without a key if it has asked for every one of the stream's files.
-  claim if succeeds {
-    every key in old wanted {
-      result.has(key) or is_spared(RecordId { stream, key }, waiting)
+    every key, finding in result {
+      is_right(finding, RecordId { stream, key }, waiting)
+        and is_safe_before(finding.threat, RecordId { stream, key }, applied)
     }
   }
 
-  var found = Map<Key, ChangeId>()
+  claim if succeeds {
+    every key in old wanted { result.has(key) }
+  }
+
+  var found = Map<Key, Finding>(), threat = applied.next_in(stream)
   for at, id in waiting {
     invariant every key in wanted {
       every done in 0..at {
@@ -100,22 +125,48 @@ fn search(
       }
     }
 
+    invariant threat.stream == stream and not applied.includes(threat)
+    invariant every key in wanted { is_safe_before(threat, RecordId { stream, key }, applied) }
+    invariant every done in 0..at {
+      if waiting[done].stream == stream and waiting[done].number >= threat.number {
+        is_gap(threat, waiting)
+      }
+    }
+
     invariant every key in old wanted { wanted.has(key) or found.has(key) }
-    invariant every key, first in found { is_first(first, RecordId { stream, key }, waiting) }
+    invariant every key, finding in found {
+      is_right(finding, RecordId { stream, key }, waiting)
+        and is_safe_before(finding.threat, RecordId { stream, key }, applied)
+    }
 
     if wanted.is_empty() { break }
-    if id.stream != stream { continue }
+    if id.stream != stream or id.number < threat.number { continue }
+    prove id == threat or is_gap(threat, waiting)
     :whole(change, _) = files.read(id) else continue
     deleted = deleted_by(change, wanted)
     spec had = wanted
+    spec earlier = found
     for key in deleted {
       invariant every other: Key {
         wanted.has(other) == (had.has(other) and (not deleted.has(other) or _rest.has(other)))
       }
 
-      found[key] = id
+      invariant every other, finding in found {
+        finding == earlier.get(other)
+          or (deleted.has(other) and finding == Finding { threat, deletion: id })
+      }
+
+      found[key] = Finding { threat, deletion: id }
       wanted.swap_remove(key)
     }
+
+    if id == threat { threat.number += 1 }
+  }
+
+  for key in wanted {
+    invariant every other in old wanted { _rest.has(other) or found.has(other) }
+
+    found[key] = Finding { threat, deletion: none }
   }
 
   found
@@ -133,16 +184,30 @@ fn deleted_by(change: Change, keys: Set<Key>) -> Set<Key> {
   deleted
 }
 
-// `first` is in the record's stream. Each change of that stream after `applied` and before `first`
-// has been read whole, and doesn't delete the record.
+// `first` is an unapplied change of the record's stream. Each earlier one has been read whole, and
+// doesn't delete the record.
 pub spec fn is_safe_before(first: ChangeId, record: RecordId, applied: Point) -> Bool {
-  first.stream == record.stream and every id: ChangeId {
+  first.stream == record.stream and not applied.includes(first) and every id: ChangeId {
     if id.stream == first.stream and id.number < first.number and not applied.includes(id) {
       any Inbox.read(_, asked) returned reading {
         asked == id and reading is :whole(change, _) and not deletes(change, record.key)
       }
     }
   }
+}
+
+spec fn is_right(finding: Finding, record: RecordId, waiting: [ChangeId]) -> Bool {
+  if finding.deletion is some(id) {
+    is_first(id, record, waiting) and (finding.threat == id or is_gap(finding.threat, waiting))
+  } else {
+    is_spared(record, waiting)
+  }
+}
+
+// The change's file wasn't listed, or else was missing or damaged when it was asked for.
+spec fn is_gap(id: ChangeId, waiting: [ChangeId]) -> Bool {
+  not waiting.has(id)
+    or any Inbox.read(_, asked) returned reading { asked == id and reading is not :whole(_, _) }
 }
 
 spec fn is_first(id: ChangeId, record: RecordId, waiting: [ChangeId]) -> Bool {

@@ -70,8 +70,10 @@ test "the first deletion is the one with the lowest number, even beyond a gap or
     ship("claims-9", at: "07:30", delete: `"C-1","C-1"`)
     ship("claims-10", delete: `"C-1"`)
     ship("claims-{Int.max_value()}", delete: `"C-1","C-2"`)
-    expect orders_after("--deleting claims/C-1 --deleting claims/C-2")
-      == ["stop before claims-9", "stop before claims-{Int.max_value()}"]
+    result = run_command("stop s --deleting claims/C-1 --deleting claims/C-2")
+    expect result.exit_code == 0 and result.stdout.ends_with("payments-0\nstop before claims-1\n")
+    expect result.stderr.lines().map(line => copy line.cut(',').0)
+      == ["claims-9 deletes claims/C-1", "claims-{Int.max_value()} deletes claims/C-2"]
   })
 }
 
@@ -193,6 +195,17 @@ fn race(options: Str, operation: Int, others: [Str]) -> (CommandResult, Bool) {
   (result, came_first == true)
 }
 
+// A stop begins with the file operation that opens the state. A later one opens its first change.
+const opens_state = 1
+const opens_change = 5
+
+fn too_late(change: Str) -> CommandResult {
+  refusal(
+    "the order to stop before {change} is too late, so no order was saved. "
+      + "With no option, stop holds the standby here"
+  )
+}
+
 test "a search that races a commit is either obeyed or refused" {
   run_as_written()  // Other tests damage the inputs of these commands.
   operation = each(1..=60)
@@ -203,9 +216,13 @@ test "a search that races a commit is either obeyed or refused" {
     (result, was_passed) =
       race("--deleting payments/Y-1 --deleting policies/P-1", operation, others)
     if was_passed {
-      expect result.exit_code == 1 and not output_of("status s").contains("stop")
-      expect result.stderr.contains("policies-4 is too late")
-        or result == refusal("no waiting change deletes policies/P-1")
+      expect not output_of("status s").contains("stop")
+      if operation == opens_state {
+        expect result == refusal("no waiting change deletes policies/P-1")
+      } else {
+        has_gap = is_pruned and operation <= opens_change
+        expect result == too_late(if has_gap { "policies-3" } else { "policies-4" })
+      }
     } else {
       expect result.exit_code == 0
       expect apply("--delay 0s") == "policies-3 claims-1 payments-0"
@@ -213,13 +230,19 @@ test "a search that races a commit is either obeyed or refused" {
   })
 }
 
-test "a search isn't upset when earlier changes are applied and pruned under it" {
+test "a search isn't upset when earlier changes are applied, unless they go before it reads them" {
   run_as_written()  // Other tests damage the inputs of these commands.
   operation = each(1..=60)
+  is_pruned = each(false, true)
   with_deletions_waiting(() => {
     ship("policies-4", at: "08:30", delete: `"P-1"`)
-    (result, _) = race("--deleting policies/P-1", operation, ["apply s", "prune s"])
-    expect result.exit_code == 0 and result.stdout.ends_with("\nstop before policies-4\n")
+    others: List<Str> = if is_pruned { ["apply s", "prune s"] } else { ["apply s"] }
+    (result, _) = race("--deleting policies/P-1", operation, others)
+    if is_pruned and opens_state < operation <= opens_change {
+      expect result == too_late("policies-3") and not output_of("status s").contains("stop")
+    } else {
+      expect result.exit_code == 0 and result.stdout.ends_with("\nstop before policies-4\n")
+    }
   })
 }
 
@@ -236,7 +259,7 @@ test "a deletion that's applied and pruned under the search makes it too late" {
     (result, _) = race("--deleting policies/P-1", operation, ["apply s", "prune s"])
     if record("policies/P-1") is not none {
       expect result.exit_code == 0 and result.stdout.ends_with("\nstop before policies-2\n")
-    } else if operation > operations_to_load {
+    } else if operation > opens_state {
       expect result == too_late("policies-2") and not output_of("status s").contains("stop")
     } else if later == `"P-1"` {
       expect result.exit_code == 0 and result.stdout.ends_with("\nstop before policies-3\n")
@@ -246,14 +269,34 @@ test "a deletion that's applied and pruned under the search makes it too late" {
   })
 }
 
-// A commit that comes before one of a stop's first few file operations comes before it began.
-const operations_to_load = 1
+test "a gap that's filled and passed under the search makes it too late, whatever else is asked" {
+  run_as_written()  // Other tests damage the inputs of these commands.
+  operation = each(opens_state + 1..=60)
+  other = each("", "--deleting claims/C-9")
+  with_standby(() => {
+    ship("policies-2", at: "23:00", delete: `"P-1"`)
+    (result, reached) = sim.pause_at_file_operation(
+      operation,
+      1s,
+      () => run_command("stop s {other} --deleting policies/P-1"),
+      _ => {
+        ship("policies-1", delete: `"P-1"`)
+        positions = apply()
+        _ = output_of("prune s")
+        positions
+      },
+    )
 
-fn too_late(change: Str) -> CommandResult {
-  refusal(
-    "the order to stop before {change} is too late, so no order was saved. "
-      + "With no option, stop holds the standby here"
-  )
+    if operation == 60 { expect reached is none }  // So no operation was left out.
+    if reached == "policies-1 claims-0 payments-0" {
+      expect result == too_late("policies-1")
+      expect not output_of("status s").contains("stop")
+    } else if other == "" {
+      expect result.exit_code == 0 and result.stdout.ends_with("\nstop before policies-1\n")
+    } else {
+      expect result == refusal("no waiting change deletes claims/C-9")
+    }
+  })
 }
 
 fn with_one_change_in_each_stream(story: fn()) {

@@ -5,6 +5,7 @@ import cli
 import file_changes
 import io
 import sockets
+import system
 import ./applier
 import ./approver
 import ./changes { RecordId }
@@ -210,16 +211,20 @@ fn stop(standby: Store, options: Stop) {
   claim before Store.stop(_, given) {
     options.deleting.is_empty()
       or (last finder.first_deletions returned found
-        and given == found.map(first => StopOrder.before(first)))
+        and given == found.map(finding => StopOrder.before(finding.threat)))
   }
 
-  orders = if options.deleting.is_empty() {
-    options.orders()
-  } else {
-    finder.first_deletions(standby, options.deleting).map(first => StopOrder.before(first))
-  }
+  if options.deleting.is_empty() { return print_state(standby.stop(options.orders())) }
 
-  print_state(standby.stop(orders))
+  findings = finder.first_deletions(standby, options.deleting)
+  print_state(standby.stop(findings.map(finding => StopOrder.before(finding.threat))))
+  for at, finding in findings {
+    if finding.deletion is some(deletion) and deletion != finding.threat {
+      Log.line(
+        system.unquoted_line(wording.stop_at_gap(options.deleting[at], finding.threat, deletion))
+      )
+    }
+  }
 }
 
 fn print_state(current: State) {
@@ -284,12 +289,12 @@ fn perform(command: Command) -> u8 {
       and (every limit in options.at { saved.stops.has(:at(limit)) })
   }
 
-  // For `--deleting`, that's an order before each change that the search found.
+  // For `--deleting`, that's an order before each threat that the search found.
   claim if succeeds and command is :stop(_, options) and not options.deleting.is_empty() {
     last finder.first_deletions(_, records) returned found
       and records == options.deleting
       and last Store.stop returned saved
-      and every first in found { saved.stops.has(:before(first)) }
+      and every finding in found { saved.stops.has(:before(finding.threat)) }
   }
 
   // With no option, those are orders that hold every stream where it is.

@@ -230,12 +230,13 @@ data Order { words: Text, is_passed: Bool }
 
 // Gives the program all of these orders in one command, and returns whether they're in time.
 // `other_options` take the place of the orders' own words.
-fn Model.stop(edit self, orders: [Order], other_options: Text? = none) -> Bool {
+fn Model.stop(edit self, orders: [Order], other_options: Text? = none, warnings: Str = "") -> Bool {
   options = other_options else orders.map(order => "--{order.words}").join(" ")
   result = @ask_standby("stop s {options}") else return false
   passed = orders.first_where(order => order.is_passed) else {
     for order in orders { @listed_stops.push_unique("stop {order.words}") }
     expect result.exit_code == 0 and stops_in(result.stdout) == @listed_stops
+    expect result.stderr == warnings
     return true
   }
 
@@ -243,12 +244,17 @@ fn Model.stop(edit self, orders: [Order], other_options: Text? = none) -> Bool {
   false
 }
 
-fn Model.stop_before(edit self, changes: [(Int, Int)], other_options: Text? = none) {
+fn Model.stop_before(
+  edit self,
+  changes: [(Int, Int)],
+  other_options: Text? = none,
+  warnings: Str = "",
+) {
   orders = changes.map(((stream, number)) => {
     Order { words: "before {names[stream]}-{number}", is_passed: number <= @positions[stream] }
   })
 
-  if @stop(orders, other_options) { @stops_before.extend(changes) }
+  if @stop(orders, other_options, warnings) { @stops_before.extend(changes) }
 }
 
 fn Model.stop_at(edit self, hours: [Int]) {
@@ -268,20 +274,46 @@ fn Model.first_deletion(self, stream: Int, key: Int) -> Int? {
   none
 }
 
+// Returns the first unapplied change that's damaged, or is missing though a later one is there.
+fn Model.first_gap(self, stream: Int) -> Int? {
+  for number in @positions[stream] + 1..=last_number {
+    if @whole_file(stream, number) is none
+        and @inbox.any(((own, other), _) => own == stream and other >= number) {
+      return number
+    }
+  }
+
+  none
+}
+
 fn Model.stop_deleting(edit self, records: [(StreamIndex, KeyIndex)]) {
   options = records.map(((stream, key)) => "--deleting {names[stream]}/{keys[key]}").join(" ")
-  var changes = List<(Int, Int)>()
+  var changes = List<(Int, Int)>(), warnings = ""
   for (stream, key) in records {
+    name = names[stream]
+    gap = @first_gap(stream)
     number = @first_deletion(stream, key) else {
       result = @ask_standby("stop s {options}") else return
-      expect result == refusal("no waiting change deletes {names[stream]}/{keys[key]}")
+      doubt: Text = if gap is some(first) {
+        ", but {name}-{first} is missing or damaged"
+      } else {
+        ""
+      }
+
+      expect result == refusal("no waiting change deletes {name}/{keys[key]}{doubt}")
       return
     }
 
-    changes.push((stream, number))
+    if gap is some(first) and first < number {
+      changes.push((stream, first))
+      warnings.add("{name}-{number} deletes {name}/{keys[key]}, but the order is before ")
+      warnings.add("{name}-{first}, which is missing or damaged and may delete it too\n")
+    } else {
+      changes.push((stream, number))
+    }
   }
 
-  @stop_before(changes, options)
+  @stop_before(changes, options, warnings)
 }
 
 fn time_of(hour: Int, minute: Int = 0) -> Text {

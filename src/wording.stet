@@ -1,7 +1,9 @@
 // The lines that tell an operator why changes are waiting.
 import printf
 import ./backlog { Entry, Reason, Survey }
+import ./changes { RecordId }
 import ./state { Obstacle, State }
+import ./streams { ChangeId }
 import ./window { Hold }
 
 pub fn role(current: State) -> Text {
@@ -14,6 +16,11 @@ pub fn role(current: State) -> Text {
 
 pub fn hold(held: Hold, delay: Duration) -> Text {
   "{held.stream}: waiting for {held.by}, which is {obstacle(held.obstacle, delay)}"
+}
+
+pub fn stop_at_gap(record: RecordId, gap: ChangeId, deletion: ChangeId) -> Text {
+  "{deletion} deletes {record}, but the order is before {gap}, "
+    + "which is missing or damaged and may delete it too"
 }
 
 // `has_over_limit` says whether any line gives the deletion limit as its reason.

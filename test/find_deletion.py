@@ -42,7 +42,7 @@ for number in range(2, COUNT + 1):
     ship("claims", number, put={"C-1": number}, delete=[f"C-{number}"])
 ship("claims", COUNT + 1, year=2999, delete=["C-0"])
 
-# Neither a pipe nor a huge file holds up the search.
+# Neither a pipe nor a huge file holds up the search, but the order goes before them.
 os.mkfifo("s/inbox/policies-1.json")
 with open("s/inbox/policies-2.json", "w") as huge:
     huge.truncate(1 << 40)
@@ -53,7 +53,7 @@ before = files()
 numbers = range(COUNT, 1, -1)[:50_000]
 assert stop([f"claims/C-{number}" for number in numbers]) == [f"claims-{number}" for number in numbers]
 run("resume", "s")
-assert stop([f"policies/P-{10 * COUNT - 1}"]) == ["policies-3"]
+assert stop([f"policies/P-{10 * COUNT - 1}"]) == ["policies-1"]
 assert files() == before
 
 with subprocess.Popen(["timeout", "120", PROGRAM, "run", "s"], stderr=subprocess.DEVNULL) as daemon:
@@ -61,6 +61,6 @@ with subprocess.Popen(["timeout", "120", PROGRAM, "run", "s"], stderr=subprocess
         while not os.path.exists("s/records/claims/C-1.json"):
             assert daemon.poll() is None
             time.sleep(0.01)
-        assert stop(["claims/C-0"]) == ["policies-3", f"claims-{COUNT + 1}"]
+        assert stop(["claims/C-0"]) == ["policies-1", f"claims-{COUNT + 1}"]
     finally:
         daemon.terminate()
