@@ -140,6 +140,32 @@ test "promotion is refused while the inbox is missing" {
   })
 }
 
+fn lost(stream: Str) -> scenarios.CommandResult {
+  refusal("s/records/{stream} is missing or isn't a folder, so the copy wasn't promoted")
+}
+
+test "promotion is refused while a stream's records are gone" {
+  scene.on_empty_machine(() => {
+    write_file(
+      "s/state.json",
+      `{"delay":3600000,"applied":{"policies":1,"claims":1,"payments":1},`
+        + `"newest":"2026-05-04T09:02:00.000Z","stops":[],"resumes":0,"unfinished":[]}`,
+    )
+    write_file("s/records/policies/P-1.json", `{"holder":"Ada"}`)
+    write_file("s/records/payments/Y-1.json", `{"cents":100}`)
+    scene.land("policies-2", "2026-05-04T09:10", `"needs": {}, "delete": ["P-1"]`)
+    expect run_command("promote s") == lost("claims")
+    write_file("s/records/claims", "not a folder\n")
+    expect run_command("promote s") == lost("claims")
+    expect output_of("status s") == """
+      standby, 3600s behind
+      applied policies-1 claims-1 payments-1
+      policies-2: made 2026-05-04T09:10:00.000Z, puts 0, deletes 1, ready
+
+      """
+  })
+}
+
 test "promotion doesn't wait for a reader, and a commit that does applies nothing afterward" {
   (command, exit_code) = each(("apply s", 1), ("run s", 0))
   with_commit_waiting(() => {
