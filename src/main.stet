@@ -164,6 +164,7 @@ claim never uses files except [
 
 claim never uses State.advance except [Store.commit]
 claim never uses State.approve except [approver.approve]
+claim never uses State.promote except [Store.promote]
 claim never uses State.finish except [Store.finish]
 claim never uses Store.finish except [Store.commit, Store.try_lock_and_recover]
 

@@ -166,6 +166,46 @@ test "promotion is refused while a stream's records are gone" {
   })
 }
 
+fn lose_records(stream: Str, leaves_file: Bool) {
+  main_host().run_function(() => io.remove_tree("s/records/{stream}"))
+  if leaves_file { write_file("s/records/{stream}", "") }
+}
+
+type Situation = idle | commit_unfinished | reader_stalled
+
+test "whichever stream's records are gone, and whatever is under way, nothing is promoted" {
+  stream = each("policies", "claims", "payments")
+  leaves_file = each(false, true)
+  situation = each(Situation.all)
+  with_commit_waiting(() => {
+    if situation == :commit_unfinished { scene.interrupt_commit() }
+    lose_records(stream, leaves_file)
+    saved = scenarios.read_file("s/state.json")
+    result = if situation == :reader_stalled {
+      scene.behind_reader(() => run_command("promote s"))
+    } else {
+      run_command("promote s")
+    }
+
+    expect result == lost(stream) and scenarios.read_file("s/state.json") == saved
+  })
+}
+
+test "if all of records/ is gone, the first stream's folder is named" {
+  with_standby(() => {
+    main_host().run_function(() => io.remove_tree("s/records"))
+    expect run_command("promote s") == lost("policies")
+  })
+}
+
+test "a promotion that was saved can be repeated once a stream's records are gone" {
+  with_commit_waiting(() => {
+    first = output_of("promote s")
+    lose_records("policies", leaves_file: each(false, true))
+    expect output_of("promote s") == first
+  })
+}
+
 test "promotion doesn't wait for a reader, and a commit that does applies nothing afterward" {
   (command, exit_code) = each(("apply s", 1), ("run s", 0))
   with_commit_waiting(() => {

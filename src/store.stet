@@ -213,6 +213,19 @@ pub fn Store.promote<E>(
     last Store.update returned saved and saved == result and saved.promotion is not none
   }
 
+  // It only promotes once it has found every stream's folder of records, and has never missed one.
+  claim before State.promote(_, _) {
+    every stream: Stream {
+      any io.stat(path) returned found { path == @folder_of(stream) and found?.kind == :folder }
+    }
+  }
+
+  claim before State.promote(_, _) {
+    every io.stat(path) returned found {
+      found?.kind == :folder or every stream: Stream { path != @folder_of(stream) }
+    }
+  }
+
   // It only waits for the lock a moment at a time, and only waits again if the state that it has
   // just read has a commit to finish.
   claim before io.lock(_, wait, _) { wait <= 100ms }
