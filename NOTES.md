@@ -23,6 +23,7 @@ None.
 17. An order that `stop --deleting` saves is listed, kept and lifted just like one from `--before`.
 18. The search for a deletion changes no record and no file in the inbox.
 19. Once `stop --deleting` succeeds, no change that was unapplied when it began deletes that record until `resume`, unless a whole file before the order is replaced.
+20. No promotion is saved after finding a stream's folder of records gone.
 
 ## Other rules
 - A change's age runs from the time that the main copy wrote in its file, by the standby's clock. So a file that arrives over an hour late is due at once, and a standby whose clock is set forward applies changes early.

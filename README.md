@@ -69,6 +69,8 @@ A *gap* is a change of that stream, unapplied when the command began, whose file
 
 To correct a mistaken change, stop it, replace its file, and then resume.
 
+`promote` is refused if a stream's folder in records/ is missing or isn't a folder, and names it. **It doesn't notice single records that have been lost.** `status` and a repeated `promote` don't look at those folders.
+
 No room is kept for a stop order. If `stop` fails on a full disk, end `run` before you make room, or it may apply the mistake before you can try again.
 
 Any command may run beside `run`. The exit code is 1 for a refusal or a failure, 2 for a wrong command line, such as one that gives `--delay` twice or `--help` beside another option, and 3 if `apply` is held up by a damaged file. Otherwise it's 4 if `apply` or `status` says that a change is over the deletion limit.
@@ -142,6 +144,7 @@ That each record has a file of its own, and that the lock keeps other runs out m
 - Only `init` makes a state, and it replaces no file. Every other save carries on from the state that it read: the delay is the same, no position goes back, and a promotion stays, with the positions frozen. Only `resume` lifts a stop order.
 - Once a command has its stop orders, they're refused just when the standby has passed one of them or been promoted, and then none is added. Otherwise all of them are added, and the state is saved at most once. With no option, they hold every stream where it is.
 - `promote` only succeeds once a promotion has been saved, in a state that has no commit left to finish. Its list is worded for that very state.
+- It only promotes once it has found each stream's folder of records, and never after its check has found one gone.
 - It asks for the lock on records/ for at most a tenth of a second at a time, and only asks again if the state that it has just read has a commit to finish. That it gets its turn beside a busy `run` is only tested.
 - The state's JSON reads back as the same state.
 - `prune` removes only files whose names are of changes up to positions that it has synced, and tries every such file in the inbox's listing.

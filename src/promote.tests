@@ -141,7 +141,7 @@ test "promotion is refused while the inbox is missing" {
 }
 
 fn lost(stream: Str) -> scenarios.CommandResult {
-  refusal("s/records/{stream} is missing or isn't a folder, so the copy wasn't promoted")
+  refusal("\"s/records/{stream}\" is missing or isn't a folder, so the copy wasn't promoted")
 }
 
 test "promotion is refused while a stream's records are gone" {
@@ -188,6 +188,21 @@ test "whichever stream's records are gone, and whatever is under way, nothing is
     }
 
     expect result == lost(stream) and scenarios.read_file("s/state.json") == saved
+  })
+}
+
+test "records that go while promotion is reading the inbox are noticed too" {
+  run_as_written()  // Other tests damage the inputs of these commands.
+  with_standby(() => {
+    for number in 1..=50 { ship("claims-{number}") }
+    (result, _) = sim.pause_at_file_operation(
+      50,
+      1s,
+      () => run_command("promote s"),
+      _ => lose_records("claims", leaves_file: false),
+    )
+
+    expect result == lost("claims") and output_of("status s").starts_with("standby")
   })
 }
 

@@ -237,11 +237,18 @@ pub fn Store.promote<E>(
     io.lock never called or (last Store.decode returned found and not found.unfinished.is_empty())
   }
 
+  // The folders are checked before any recovery, and again after the survey, which can take long.
+  if @load().promotion is none { @check_record_folders() }
+
   loop {
+    invariant io.lock never called
+      or (last Store.decode returned found and not found.unfinished.is_empty())
+
     // If the lock can be had, it keeps a busy applier from starting another commit.
     _lock = @lock_unless_finished()
     seen = @load()
     surveyed: Survey? = if seen.promotion is none { survey(seen.applied) } else { none }
+    if seen.promotion is none { @check_record_folders() }
 
     // An earlier promotion is saved again, since its run may have ended before it was durable.
     updated = @update((edit current) => {
@@ -254,6 +261,17 @@ pub fn Store.promote<E>(
     })
 
     if updated.promotion is not none { return updated }
+  }
+}
+
+fn Store.check_record_folders(self) {
+  for stream in Stream.all {
+    folder = @folder_of(stream)
+    if io.stat(folder)?.kind != :folder {
+      fail error.other(
+        "{folder.display()} is missing or isn't a folder, so the copy wasn't promoted"
+      )
+    }
   }
 }
 
