@@ -40,7 +40,7 @@ test "files that pile up behind a gap aren't all read" {
 
 type Need = Int where 0 <= it <= 7
 
-test "small windows end at the same point as the whole inbox" (
+test "small windows end at the same point as the whole inbox, and name the same holds" (
   files: List<(Stream, Need, Need, Need)>,
 ) {
   io.make_folders("inbox")
@@ -55,4 +55,7 @@ test "small windows end at the same point as the whole inbox" (
   var current = State.new(0s)
   while look_from(current) is :ready(arrived) { current.advance(arrived, Moment.epoch()) }
   expect current.applied == planner.furthest(Point {}, usable)
+  expect look_from(current) is :held(holds)
+    and holds.map(hold => planner.Step.blocked(hold.by))
+      == Stream.all.map(stream => planner.step(current.applied, stream, usable))
 }

@@ -4,6 +4,7 @@
 They have a tenth of the sizes in README.md, or as many tenths as the first argument says.
 """
 import collections
+import itertools
 import json
 import os
 import shutil
@@ -13,6 +14,7 @@ import time
 
 PROGRAM = os.environ["PROGRAM"]
 TENTHS = int(sys.argv[1]) if len(sys.argv) > 1 else 1
+STREAMS = ["policies", "claims", "payments"]
 
 Result = collections.namedtuple("Result", "lines megabytes seconds")
 
@@ -60,7 +62,7 @@ def check_held_backlog():
     for why in ["missing", "held by a stop order"]:
         result = run("apply", "s")
         assert result.lines == ["applied policies-0 claims-0 payments-0"] + [
-            f"{stream}: waiting for claims-1, which is {why}" for stream in ["policies", "claims", "payments"]
+            f"{stream}: waiting for claims-1, which is {why}" for stream in STREAMS
         ]
         assert result.megabytes < 200, result
         run("stop", "s", "--before", "claims-1")
@@ -75,4 +77,34 @@ def check_held_backlog():
             daemon.terminate()
 
 
+def check_every_held_backlog():
+    """Whichever stream has a backlog, and whatever holds it, memory never has half of it at once."""
+    count = 100
+    for long, held, needy in itertools.permutations(STREAMS):
+        new_standby()
+        for number in range(1, count + 1):
+            ship(long, number, needs={held: 1}, put={"K": "x" * 1_000_000})
+        ship(needy, 1, needs={long: count})
+
+        def check(line, code=0):
+            result = run("apply", "s", code=code)
+            assert any(line in printed for printed in result.lines) and result.megabytes < count / 2, result
+
+        waiting = f"{needy}: waiting for {held}-1, which is"
+        check(f"{waiting} missing")
+        ship(held, 1, unknown=1)
+        check(f"{waiting} damaged", code=3)
+        ship(held, 1, year=2999)
+        check(f"{waiting} not due")
+        ship(held, 1, delete=["K"])
+        run("limit", "s", "--deletes", "0")
+        check(f"{waiting} over the deletion limit", code=4)
+        run("stop", "s", "--before", f"{held}-1")
+        run("approve", "s", f"{held}-1")
+        check(f"{waiting} held by a stop order")
+        run("resume", "s")
+        check(f"{needy}: waiting for {needy}-2, which is missing")
+
+
+check_every_held_backlog()
 check_held_backlog()
