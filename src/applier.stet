@@ -2,9 +2,10 @@
 import io
 import tasks
 import ./inbox { Inbox }
+import ./outline { Hold }
 import ./store { Store }
 import ./streams { Point }
-import ./window { Hold }
+import ./window
 
 // `delay` is the one that the holds were judged by.
 pub data Outcome { applied: Point, holds: List<Hold>, delay: Duration }

@@ -1,7 +1,8 @@
 import io
 import json
 import system { FakeDisk }
-import ./streams { Point }
+import ./planner
+import ./streams { Stream }
 
 with Fs, Disk, FileInfo, FileControl = FakeDisk.new()
 

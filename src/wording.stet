@@ -2,9 +2,9 @@
 import printf
 import ./backlog { Entry, Reason, Survey }
 import ./changes { RecordId }
+import ./outline { Hold }
 import ./state { Obstacle, State }
 import ./streams { ChangeId }
-import ./window { Hold }
 
 pub fn role(current: State) -> Text {
   if current.promotion is some(promotion) {
