@@ -1,7 +1,7 @@
 #!/usr/bin/env python3
 """Measures the built program's memory and time on backlogs that could be costly.
 
-They have a tenth of the sizes in README.md, or as many tenths as the first argument says.
+With the argument "full" they have the sizes in README.md. Otherwise they're smaller.
 """
 import collections
 import itertools
@@ -13,7 +13,7 @@ import sys
 import time
 
 PROGRAM = os.environ["PROGRAM"]
-TENTHS = int(sys.argv[1]) if len(sys.argv) > 1 else 1
+IS_FULL = sys.argv[1:] == ["full"]
 STREAMS = ["policies", "claims", "payments"]
 
 Result = collections.namedtuple("Result", "lines megabytes seconds")
@@ -44,6 +44,13 @@ def new_standby():
     run("init", "s")
 
 
+def rewind():
+    """Takes the standby back to the start, with the same inbox."""
+    os.remove("s/state.json")
+    shutil.rmtree("s/records")
+    run("init", "s")
+
+
 def ship(stream, number, year=2020, needs={}, **writes):
     change = {"stream": stream, "number": number, "time": f"{year}-01-01T00:00:00Z", "needs": needs, **writes}
     with open(f"s/inbox/{stream}-{number}.json", "w") as file:
@@ -52,7 +59,7 @@ def ship(stream, number, year=2020, needs={}, **writes):
 
 def check_held_backlog():
     """A backlog that waits for one mistake takes little memory, even if its last change is needed."""
-    count = 300 * TENTHS
+    count = 3000 if IS_FULL else 300
     new_standby()
     put = {f"P-{key}": "x" * 1000 for key in range(1000)}
     for number in range(1, count + 1):
@@ -106,5 +113,35 @@ def check_every_held_backlog():
         check(f"{needy}: waiting for {needy}-2, which is missing")
 
 
+def check_large_held_change():
+    """A mass deletion that's held doesn't slow another stream."""
+    count = 100_000 if IS_FULL else 50_000
+    new_standby()
+    keys = [f"P-{key}" for key in range(50 * count)]
+    ship("policies", 1, year=2999, delete=keys)
+    apart = run("apply", "s").seconds
+    os.remove("s/inbox/policies-1.json")
+    for number in range(1, count + 1):
+        ship("payments", number, put={f"Y-{number % 100}": number})
+    apart += run("apply", "s").seconds
+
+    for year, command, code, why in [
+        (2020, ["stop", "s", "--before", "policies-1"], 0, "held by a stop order"),
+        (2020, ["limit", "s", "--deletes", "100"], 4, "over the deletion limit"),
+        (2999, ["resume", "s"], 0, "not due until 2999-01-01T01:00:00.000Z"),
+    ]:
+        rewind()
+        ship("policies", 1, year, delete=keys)
+        run(*command)
+        result = run("apply", "s", code=code)
+        assert result.lines[:2] == [
+            f"applied policies-0 claims-0 payments-{count}",
+            f"policies: waiting for policies-1, which is {why}",
+        ]
+        assert result.seconds <= 3 * apart, (result.seconds, apart)
+
+
+# A child's memory is counted from this script's own, so the checks of memory come first.
 check_every_held_backlog()
 check_held_backlog()
+check_large_held_change()
