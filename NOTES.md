@@ -41,6 +41,7 @@ None.
 - If a gap of one record has been passed and another record has no deletion, the message is "too late".
 - Each change has to be old enough itself. One that's dated far ahead holds its stream until then.
 - A file that hasn't been applied may be replaced or removed. But a commit that has already read it may use what it read, even after waiting for the lock. Withdrawing a change for certain takes a stop order: stop the change, replace or remove its file, and then resume. A file for a change that has been applied is ignored and can be pruned, whatever its contents or size.
+- While `apply` or `run` works through a backlog, it may not notice that a waiting file has been replaced or mended until the other streams have caught up. It always does before it says what holds a stream.
 - A change file is damaged if it's larger than 256 MiB, has an unknown field, has no `needs`, both puts and deletes one key, may not be read, or isn't a regular file.
 - Deleting a record that isn't there succeeds. A record's value is kept as it came, without the spaces between its parts.
 - A file with a name that isn't a change's is never read, but `status` and `promote` list it unless it begins with a dot.

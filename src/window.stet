@@ -18,10 +18,15 @@ pub type Outlook = ready(Arrived) | held(List<Hold>)
 type Window { outline: Outline = Map(), kept: Arrived = Map() }
 
 // Returns changes with which the standby can advance, or else what holds each stream.
+//
+// `recalled` has the files that earlier looks left waiting, so that they aren't read for every
+// commit. Any of them may have been replaced since, so each is read again before an answer rests
+// on it.
 pub fn look(
   files: Inbox,
   current: State,
   cutoff: Moment,
+  edit recalled: Outline,
   first_bytes: Int = usual_bytes,
 ) -> Outlook {
   // It's only held if every further point is ruled out by a file that it asked for. So no file that
@@ -47,13 +52,13 @@ pub fn look(
 
   var window = Window {}, bytes = first_bytes
   loop {
-    invariant window.is_as_read()
+    invariant window.is_as_read(recalled)
 
     match outline.judge(window.outline, current, cutoff) {
       :unread(firsts) => {
         keeps = window.outline.is_empty()
         for first in firsts {
-          window.read_from(first, bytes, keeps, files, current, cutoff)
+          window.read_from(first, bytes, keeps, files, recalled, current, cutoff)
         }
 
         bytes *= 2
@@ -61,12 +66,14 @@ pub fn look(
       }
       :reachable(to) => if window.keep_up_to(to, files) {
         proof outline.changes_reach(to, window.outline, window.kept, current, cutoff)
+        window.note_waiting(to, edit recalled)
         return :ready(window.kept)
       }
-      :held(holds) => return :held(holds)
+      :held(holds) => if window.confirm(recalled, files) { return :held(holds) }
     }
 
     // A file has been replaced, so it starts again.
+    recalled.clear()
     window = Window {}
     bytes = first_bytes
   }
@@ -82,10 +89,11 @@ spec fn was_seen(id: ChangeId, glance: Glance) -> Bool {
   any Inbox.read(_, asked) returned reading { asked == id and Glance.of(reading) == glance }
 }
 
-spec fn Window.is_as_read(self) -> Bool {
-  (every id, glance in @outline { was_seen(id, glance) }) and every id, change in @kept {
-    was_read(id, change) and outline.summary_in(@outline, id) == Summary.of(change)
-  }
+spec fn Window.is_as_read(self, recalled: Outline) -> Bool {
+  (every id, glance in @outline { recalled.has(id) or was_seen(id, glance) })
+    and every id, change in @kept {
+      was_read(id, change) and outline.summary_in(@outline, id) == Summary.of(change)
+    }
 }
 
 // Reads along one stream, until it has read enough or meets an obstacle. The limit is judged
@@ -96,21 +104,26 @@ fn Window.read_from(
   bytes: Int,
   keeps: Bool,
   files: Inbox,
+  recalled: Outline,
   current: State,
   cutoff: Moment,
 ) {
   var id = first, left = bytes
   while left > 0 {
-    reading = files.read(id)
-    glance = Glance.of(reading)
+    glance = recalled.get(id) else @read(id, keeps, files)
     @outline[id] = glance
-    if keeps and take reading is :whole(change, _) { @kept[id] = change }
-
     :whole(summary, size) = glance else return
     if current.obstacle(id, summary.made, cutoff, is_over: false) is not none { return }
     left -= max(size, block_bytes)
     id.number += 1
   }
+}
+
+fn Window.read(edit self, id: ChangeId, keeps: Bool, files: Inbox) -> Glance {
+  reading = files.read(id)
+  glance = Glance.of(reading)
+  if keeps and take reading is :whole(change, _) { @kept[id] = change }
+  glance
 }
 
 // Keeps just the changes up to a point. Returns false if one no longer fits the outline.
@@ -124,4 +137,24 @@ fn Window.keep_up_to(edit self, to: Point, files: Inbox) -> Bool {
   }
 
   true
+}
+
+// Returns whether the files that were only recalled still fit the outline.
+fn Window.confirm(self, recalled: Outline, files: Inbox) -> Bool {
+  for id, glance in @outline {
+    if recalled.has(id) and Glance.of(files.read(id)) != glance { return false }
+  }
+
+  true
+}
+
+// A missing file costs nothing to ask for again, so it's noticed as soon as it lands.
+fn Window.note_waiting(self, beyond: Point, edit recalled: Outline) {
+  for id, glance in @outline {
+    if beyond.includes(id) {
+      _ = recalled.swap_remove(id)
+    } else if glance is not :missing {
+      recalled[id] = glance
+    }
+  }
 }

@@ -24,8 +24,26 @@ fn land(
 }
 
 // At first this reads two files from each stream.
+fn look_again(current: State, edit recalled: Outline) -> Outlook {
+  look(Inbox.open("inbox"), current, Moment.epoch(), edit recalled, 2 * block_bytes)
+}
+
 fn look_from(current: State) -> Outlook {
-  look(Inbox.open("inbox"), current, Moment.epoch(), 2 * block_bytes)
+  var recalled = Outline()
+  look_again(current, edit recalled)
+}
+
+// Commits until every stream is held.
+fn catch_up<E>(edit current: State, after_commit: fn(edit State) fails E) -> List<Hold> {
+  var recalled = Outline()
+  loop {
+    match look_again(current, edit recalled) {
+      :ready(arrived) => current.advance(arrived, Moment.epoch())
+      :held(holds) => return holds
+    }
+
+    after_commit(edit current)
+  }
 }
 
 test "a long backlog is taken a little at a time" {
@@ -61,17 +79,26 @@ test "small windows end at the same point as the whole inbox, and name the same 
   }
 
   var current = State.new(0s)
-  while look_from(current) is :ready(arrived) { current.advance(arrived, Moment.epoch()) }
+  holds = catch_up(edit current, (edit _) => {})
   expect current.applied == planner.furthest(Point {}, usable)
-  expect look_from(current) is :held(holds)
-    and holds.map(hold => planner.Step.blocked(hold.by))
-      == Stream.all.map(stream => planner.step(current.applied, stream, usable))
+  expect holds.map(hold => planner.Step.blocked(hold.by))
+    == Stream.all.map(stream => planner.step(current.applied, stream, usable))
 }
 
 type Flaw = sound | damaged | young | stopped | over_limit
 type Group = Int where 1 <= it <= 5
 
 const backlog_size = 30
+
+// The caller gives any stop order, and sets a limit of 0.
+fn land_flawed(id: ChangeId, flaw: Flaw, needs: Point) {
+  match flaw {
+    :sound | :stopped => land(id.stream, id.number, needs)
+    :damaged => land(id.stream, id.number, needs, delete: ["not a key"])
+    :young => land(id.stream, id.number, needs, made: Moment.epoch() + 1s)
+    :over_limit => land(id.stream, id.number, needs, delete: ["K"])
+  }
+}
 
 // The backlog's changes go together in groups, and the other streams' may need any of them.
 test "no file is read more than twice, however many commits it waits through" (
@@ -90,21 +117,11 @@ test "no file is read more than twice, however many commits it waits through" (
     id = last.next_in(stream)
     last = last.moved_to(id)
     number = 1 + need * if needed == long { 5 } else { 1 }
-    land(
-      stream,
-      id.number,
-      Point {}.moved_to(ChangeId { stream: needed, number }),
-      made: Moment.epoch() + if flaw == :young { 1s } else { 0s },
-      delete: match flaw {
-        :over_limit => ["K"]
-        :damaged => ["not a key"]
-        else => []
-      },
-    )
+    land_flawed(id, flaw, Point {}.moved_to(ChangeId { stream: needed, number }))
     if flaw == :stopped { current.stop([:before(id)]) }
   }
 
-  while look_from(current) is :ready(arrived) { current.advance(arrived, Moment.epoch()) }
+  _ = catch_up(edit current, (edit _) => {})
   expect current.applied.at(long) == backlog_size
 
   var reads = Map<List<u8>, Int>()
@@ -115,4 +132,34 @@ test "no file is read more than twice, however many commits it waits through" (
   }
 
   expect reads.size >= backlog_size and reads.values().max() is some(most) and most <= 2
+}
+
+test "a file that's replaced between commits gives the answer that it would have from the start" {
+  id = ChangeId { stream: :policies, number: 1 }
+  for number in 1..=6 { land(:claims, number, Point {}) }
+  land_flawed(id, each(:sound, :damaged, :young, :over_limit), Point { claims: each(5, 7) })
+  flaw: Flaw = each(:sound, :damaged, :young, :over_limit)
+  need = each(0, 5, 7)
+
+  var start = State.new(0s)
+  start.set_limit(0)
+  var current = copy start
+  holds = catch_up(edit current, (edit _) => land_flawed(id, flaw, Point { claims: need }))
+  expect holds == catch_up(edit start, (edit _) => {}) and current == start
+}
+
+test "a change that's stopped, replaced and resumed between commits has only its new records" {
+  for number in 1..=6 { land(:claims, number, Point {}) }
+  head = `{"stream":"policies","number":1,"time":"1970-01-01T00:00:00Z","needs":{},`
+  Fs.files["inbox/policies-1.json"] = concat([head, `"put":{"P-1":1}}`])
+  var current = State.new(0s)
+  current.stop([:before(ChangeId { stream: :policies, number: 1 })])
+
+  // The two files have the same size and the same summary.
+  _ = catch_up(edit current, (edit saved) => {
+    Fs.files["inbox/policies-1.json"] = concat([head, `"put":{"P-1":2}}`])
+    saved.resume()
+  })
+
+  expect current.unfinished.map(write => write.value) == ["2"]
 }
