@@ -141,7 +141,24 @@ def check_large_held_change():
         assert result.seconds <= 3 * apart, (result.seconds, apart)
 
 
+def check_approved_deletions():
+    """A mass deletion that comes one key at a time isn't much slower for having been approved."""
+    count = 1_000_000 if IS_FULL else 200_000
+    new_standby()
+    for number in range(1, count + 1):
+        ship("policies", number, delete=[f"P-{number}"])
+    unlimited = run("apply", "s")
+
+    rewind()
+    run("limit", "s", "--deletes", "100")
+    run("approve", "s", f"policies-{count}")
+    approved = run("apply", "s")
+    assert approved.lines == unlimited.lines and approved.lines[0].startswith(f"applied policies-{count} ")
+    assert approved.seconds <= 5 * unlimited.seconds, (approved.seconds, unlimited.seconds)
+
+
 # A child's memory is counted from this script's own, so the checks of memory come first.
 check_every_held_backlog()
 check_held_backlog()
 check_large_held_change()
+check_approved_deletions()
