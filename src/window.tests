@@ -163,3 +163,37 @@ test "a change that's stopped, replaced and resumed between commits has only its
 
   expect current.unfinished.map(write => write.value) == ["2"]
 }
+
+type Burden = approvals | tallies | stop_orders
+
+// Every commit saves the whole state, so a large one mustn't be saved for every few changes.
+test "whatever fills the state, what's saved stays in proportion to the backlog" {
+  count = each(100, 400)
+  long = each(Stream.all)
+  for number in 1..=count { land(long, number, Point {}, delete: ["K"]) }
+
+  var current = State.new(0s)
+  ids = List.filled_by(count, at => ChangeId { stream: :claims, number: at + 1 })
+  match each(Burden.all) {
+    :approvals => {
+      // These are the backlog's own, or else those of a stream that's held.
+      for id in ids[1..] { land(:claims, id.number, Point {}, delete: ["K"]) }
+      :whole(change, _) = Inbox.open("inbox").read(ids[1]) else panic("it has just landed")
+      current.set_limit(if long == :claims { 0 } else { count })
+      current.approve(ids[count - 1], Map.of(ids, id => (id, Summary.of(change))))
+    }
+    :tallies => current.set_limit(count)
+    :stop_orders => current.stop(ids.map(id => state.StopOrder.before(ChangeId {
+      ..id,
+      number: count + id.number,
+    })))
+  }
+
+  var saved_bytes = 0
+  _ = catch_up(edit current, (edit saved) => {
+    saved.finish()
+    saved_bytes += json.encode(saved).size
+  })
+
+  expect current.applied.at(long) == count and saved_bytes / count <= 500
+}
