@@ -23,6 +23,10 @@ pub fn Limit.new(allowance: Allowance) -> Limit {
 
 pub fn Limit.allow(edit self, allowance: Allowance) { @allowance = allowance }
 
+pub fn Limit.entry_count(self) -> Int {
+  @approved.size + @recent.map((_, counted) => counted.size).sum()
+}
+
 // The tallies and the approvals are the same.
 pub spec fn Limit.remembers_same(self, other: Limit) -> Bool {
   identical(@recent, other.recent) and identical(@approved, other.approved)

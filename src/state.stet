@@ -75,6 +75,9 @@ pub fn State.new(delay: Duration) -> State {
   State { delay, applied: Point {}, newest: none, stops: [], promotion: none, unfinished: [] }
 }
 
+// Returns how many stop orders, tallied changes and approvals it has to save.
+pub fn State.entry_count(self) -> Int { @stops.size + (@limit?.entry_count() else 0) }
+
 // The delay is the same, no position has gone back, and a promotion has frozen them for good.
 pub spec fn State.follows(self, was: State) -> Bool {
   @delay == was.delay

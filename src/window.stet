@@ -6,10 +6,24 @@ import ./outline { Glance, Hold, Outline, is_ruled_out }
 import ./state { Arrived, State }
 import ./streams { ChangeId, Point }
 
-// How much of a stream to read at first. Each file counts as at least a block, so that's 4 MiB or
-// 1,024 files. It keeps commits small, and is exceeded only when changes have to go together.
-pub const usual_bytes = 4 << 20
-const block_bytes = 4096
+// How much of a stream to read. It ends at whichever of these is reached first.
+pub data Portion { files: Int, bytes: Int }
+
+// This keeps commits small. It's exceeded when changes have to go together, or the state is large.
+pub const usual_portion = Portion { files: 1024, bytes: 4 << 20 }
+
+// An entry in the state takes about this many bytes, and saving this many of them costs less than
+// applying one file.
+const bytes_per_entry = 64
+const entries_per_file = 4
+
+// Every commit saves the whole state, so it takes enough changes to outweigh that.
+fn Portion.enlarged_for(self, current: State) -> Portion {
+  entries = current.entry_count()
+  Portion { files: @files + entries / entries_per_file, bytes: @bytes + entries * bytes_per_entry }
+}
+
+fn Portion.doubled(self) -> Portion { Portion { files: 2 * @files, bytes: 2 * @bytes } }
 
 pub type Outlook = ready(Arrived) | held(List<Hold>)
 
@@ -27,7 +41,7 @@ pub fn look(
   current: State,
   cutoff: Moment,
   edit recalled: Outline,
-  first_bytes: Int = usual_bytes,
+  least: Portion = usual_portion,
 ) -> Outlook {
   // It's only held if every further point is ruled out by a file that it asked for. So no file that
   // it left unread could have made a difference.
@@ -50,7 +64,7 @@ pub fn look(
     }
   }
 
-  var window = Window {}, bytes = first_bytes
+  var window = Window {}, portion = least.enlarged_for(current)
   loop {
     invariant window.is_as_read(recalled)
 
@@ -58,10 +72,10 @@ pub fn look(
       :unread(firsts) => {
         keeps = window.outline.is_empty()
         for first in firsts {
-          window.read_from(first, bytes, keeps, files, recalled, current, cutoff)
+          window.read_from(first, portion, keeps, files, recalled, current, cutoff)
         }
 
-        bytes *= 2
+        portion = portion.doubled()
         continue
       }
       :reachable(to) => if window.keep_up_to(to, files) {
@@ -75,7 +89,7 @@ pub fn look(
     // A file has been replaced, so it starts again.
     recalled.clear()
     window = Window {}
-    bytes = first_bytes
+    portion = least.enlarged_for(current)
   }
 }
 
@@ -101,20 +115,21 @@ spec fn Window.is_as_read(self, recalled: Outline) -> Bool {
 fn Window.read_from(
   edit self,
   first: ChangeId,
-  bytes: Int,
+  portion: Portion,
   keeps: Bool,
   files: Inbox,
   recalled: Outline,
   current: State,
   cutoff: Moment,
 ) {
-  var id = first, left = bytes
-  while left > 0 {
+  var id = first, left = portion
+  while left.files > 0 and left.bytes > 0 {
     glance = recalled.get(id) else @read(id, keeps, files)
     @outline[id] = glance
     :whole(summary, size) = glance else return
     if current.obstacle(id, summary.made, cutoff, is_over: false) is not none { return }
-    left -= max(size, block_bytes)
+    left.files -= 1
+    left.bytes -= size
     id.number += 1
   }
 }

@@ -25,7 +25,10 @@ fn land(
 
 // At first this reads two files from each stream.
 fn look_again(current: State, edit recalled: Outline) -> Outlook {
-  look(Inbox.open("inbox"), current, Moment.epoch(), edit recalled, 2 * block_bytes)
+  look(Inbox.open("inbox"), current, Moment.epoch(), edit recalled, Portion {
+    files: 2,
+    bytes: 8192,
+  })
 }
 
 fn look_from(current: State) -> Outlook {
