@@ -207,6 +207,24 @@ proof fn commit_makes_no_difference(
   last_hour_is_enough(now.recent_in(stream), was.recent_in(stream) + passed, later)
 }
 
+// Whether the changes up to `to` are over the limit doesn't depend on any beyond it.
+pub proof fn later_changes_make_no_difference(
+  limit: Limit,
+  from: Point,
+  to: Point,
+  found: Summaries,
+  all: Summaries,
+) {
+  require to.covers(from) and agree_between(from, to, found, all)
+  claim every id: ChangeId {
+    if to.includes(id) {
+      limit.is_over(id, from, found) == limit.is_over(id, from, all)
+    }
+  } by {
+    counting_splits(limit, limit, from, to, id.stream, id.number, found, all)
+  }
+}
+
 // The counting changes up to `last` are those of a commit from `from` to `to`, and then the rest.
 proof fn counting_splits(
   was: Limit,

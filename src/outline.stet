@@ -1,6 +1,7 @@
 // Judges how far a standby can go, by what its next files say apart from their records.
 import ./changes { Summaries, Summary }
 import ./inbox { Reading }
+import ./limit { later_changes_make_no_difference }
 import ./planner
 import ./state { Arrived, Obstacle, State }
 import ./streams { ChangeId, Point, Stream }
@@ -36,14 +37,7 @@ pub fn judge(seen: Outline, current: State, cutoff: Moment) -> Judgment {
   }
 
   over = current.over_limit(summaries_of(seen, current))
-  var usable = planner.Usable()
-  for id, glance in seen {
-    if glance is :whole(summary, _)
-        and current.obstacle(id, summary.made, cutoff, over.has(id)) is none {
-      usable[id] = summary.needs
-    }
-  }
-
+  usable = usable_in(seen, current, cutoff, over)
   var holds = List<Hold>(), unread = List<ChangeId>()
   for at, stream in Stream.all {
     invariant if unread.is_empty() {
@@ -73,6 +67,30 @@ pub fn judge(seen: Outline, current: State, cutoff: Moment) -> Judgment {
   if unread.is_empty() { :held(holds) } else { :unread(unread) }
 }
 
+// Returns the changes that may be applied, once those that they need are.
+fn usable_in(seen: Outline, current: State, cutoff: Moment, over: Set<ChangeId>) -> planner.Usable {
+  claim every id: ChangeId {
+    result.get(id)
+      == if summary_in(seen, id) is some(summary)
+          and current.allows(id, summary.made, cutoff)
+          and not over.has(id) {
+            summary.needs
+          } else {
+            none
+          }
+  }
+
+  var usable = planner.Usable()
+  for id, glance in seen {
+    if glance is :whole(summary, _)
+        and current.obstacle(id, summary.made, cutoff, over.has(id)) is none {
+      usable[id] = summary.needs
+    }
+  }
+
+  usable
+}
+
 // Returns what the limit needs to know of these files, which is nothing if there's no limit.
 fn summaries_of(seen: Outline, current: State) -> Summaries {
   claim if current.limit is not none {
@@ -82,6 +100,8 @@ fn summaries_of(seen: Outline, current: State) -> Summaries {
   var summaries = Summaries()
   if current.limit is none { return summaries }
   for id, glance in seen {
+    invariant summaries.size + _rest.size() <= seen.size
+
     if glance is :whole(summary, _) { summaries[id] = summary }
   }
 
@@ -143,4 +163,14 @@ pub proof fn changes_reach(
   }
 
   claim current.may_reach(to, arrived, cutoff)
+
+  if current.limit is some(limit) {
+    later_changes_make_no_difference(
+      limit,
+      current.applied,
+      to.joined(current.applied),
+      summaries_of(seen, current),
+      current.summaries_of(arrived),
+    )
+  }
 }

@@ -154,7 +154,12 @@ pub fn State.summaries_of(self, arrived: Arrived) -> Summaries {
 
   var summaries = Summaries()
   if @limit is none { return summaries }
-  for id, change in arrived { summaries[id] = Summary.of(change) }
+  for id, change in arrived {
+    invariant summaries.size + _rest.size() <= arrived.size
+
+    summaries[id] = Summary.of(change)
+  }
+
   summaries
 }
 

@@ -2,7 +2,7 @@
 // the folder, so neither a long backlog nor a pile of applied files slows it down.
 import ./changes { Change, Summary }
 import ./inbox { Inbox }
-import ./outline { Glance, Hold, Outline, is_ruled_out }
+import ./outline { Glance, Hold, Outline, is_ruled_out, summary_in }
 import ./state { Arrived, State }
 import ./streams { ChangeId, Point }
 
@@ -30,6 +30,7 @@ pub type Outlook = ready(Arrived) | held(List<Hold>)
 // It may take a whole backlog to learn what holds a stream, so only the changes that were read at
 // first are `kept`. Any others that a commit takes are read again.
 type Window { outline: Outline = Map(), kept: Arrived = Map() }
+  claim every id, change in @kept { summary_in(@outline, id) == Summary.of(change) }
 
 // Returns changes with which the standby can advance, or else what holds each stream.
 //
@@ -66,7 +67,8 @@ pub fn look(
 
   var window = Window {}, portion = least.enlarged_for(current)
   loop {
-    invariant window.is_as_read(recalled)
+    invariant every id, change in window.kept { was_read(id, change) }
+    invariant every id, glance in window.outline { recalled.has(id) or was_seen(id, glance) }
 
     match outline.judge(window.outline, current, cutoff) {
       :unread(firsts) => {
@@ -103,13 +105,6 @@ spec fn was_seen(id: ChangeId, glance: Glance) -> Bool {
   any Inbox.read(_, asked) returned reading { asked == id and Glance.of(reading) == glance }
 }
 
-spec fn Window.is_as_read(self, recalled: Outline) -> Bool {
-  (every id, glance in @outline { recalled.has(id) or was_seen(id, glance) })
-    and every id, change in @kept {
-      was_read(id, change) and outline.summary_in(@outline, id) == Summary.of(change)
-    }
-}
-
 // Reads along one stream, until it has read enough or meets an obstacle. The limit is judged
 // afterward, on all that has been read.
 fn Window.read_from(
@@ -122,11 +117,15 @@ fn Window.read_from(
   current: State,
   cutoff: Moment,
 ) {
+  claim every id, change in @kept { (old @kept).get(id) == change or was_read(id, change) }
+  claim every id, glance in @outline {
+    (old @outline).get(id) == glance or recalled.has(id) or was_seen(id, glance)
+  }
+
   var id = first, left = portion
-  while left.files > 0 and left.bytes > 0 {
-    glance = recalled.get(id) else @read(id, keeps, files)
-    @outline[id] = glance
-    :whole(summary, size) = glance else return
+  while left.files > 0 and left.bytes > 0 and not @outline.has(id) {
+    if recalled.get(id) is some(glance) { @outline[id] = glance } else { @read(id, keeps, files) }
+    :whole(summary, size) = @outline[id] else return
     if current.obstacle(id, summary.made, cutoff, is_over: false) is not none { return }
     left.files -= 1
     left.bytes -= size
@@ -134,15 +133,23 @@ fn Window.read_from(
   }
 }
 
-fn Window.read(edit self, id: ChangeId, keeps: Bool, files: Inbox) -> Glance {
+fn Window.read(edit self, id: ChangeId, keeps: Bool, files: Inbox) {
+  proved require not @outline.has(id)
+
   reading = files.read(id)
-  glance = Glance.of(reading)
+  @outline[id] = Glance.of(reading)
   if keeps and take reading is :whole(change, _) { @kept[id] = change }
-  glance
 }
 
 // Keeps just the changes up to a point. Returns false if one no longer fits the outline.
 fn Window.keep_up_to(edit self, to: Point, files: Inbox) -> Bool {
+  claim every id, change in @kept { (old @kept).get(id) == change or was_read(id, change) }
+  claim if succeeds and result {
+    every id, glance in @outline {
+      if to.includes(id) and glance is :whole(_, _) { @kept.has(id) }
+    }
+  }
+
   @kept.retain((id, _) => to.includes(id))
   for id, glance in @outline {
     if not to.includes(id) or @kept.has(id) { continue }
@@ -156,6 +163,10 @@ fn Window.keep_up_to(edit self, to: Point, files: Inbox) -> Bool {
 
 // Returns whether the files that were only recalled still fit the outline.
 fn Window.confirm(self, recalled: Outline, files: Inbox) -> Bool {
+  claim if succeeds and result {
+    every id, glance in @outline { not recalled.has(id) or was_seen(id, glance) }
+  }
+
   for id, glance in @outline {
     if recalled.has(id) and Glance.of(files.read(id)) != glance { return false }
   }
