@@ -57,8 +57,7 @@ pub fn first_deletions(standby: Store, records: [RecordId]) -> List<Finding> {
   waiting = files.unapplied(current.applied)
 
   var found = Map<RecordId, Finding>()
-  for at, stream in Stream.all {
-    invariant every record in records { Int(record.stream) >= at or found.has(record) }
+  for stream in Stream.all {
     invariant every record, finding in found {
       is_right(finding, record, waiting) and is_safe_before(finding.threat, record, current.applied)
     }

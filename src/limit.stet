@@ -220,8 +220,6 @@ pub proof fn later_changes_make_no_difference(
     if to.includes(id) {
       limit.is_over(id, from, found) == limit.is_over(id, from, all)
     }
-  } by {
-    counting_splits(limit, limit, from, to, id.stream, id.number, found, all)
   }
 }
 
