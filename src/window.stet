@@ -101,8 +101,18 @@ spec fn was_read(id: ChangeId, change: Change) -> Bool {
   }
 }
 
+// The change's file was asked for, and the glance is true to it.
 spec fn was_seen(id: ChangeId, glance: Glance) -> Bool {
-  any Inbox.read(_, asked) returned reading { asked == id and Glance.of(reading) == glance }
+  any Inbox.read(_, asked) returned reading {
+    asked == id
+      and if reading is :whole(change, _) {
+        glance is :whole(summary, _)
+          and summary == Summary.of(change)
+          and (summary.made, summary.needs) == (change.made, change.needs)
+      } else {
+        glance is not :whole(_, _)
+      }
+  }
 }
 
 // Reads along one stream, until it has read enough or meets an obstacle. The limit is judged
