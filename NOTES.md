@@ -24,9 +24,10 @@ None.
 18. The search for a deletion changes no record and no file in the inbox.
 19. Once `stop --deleting` succeeds, no change that was unapplied when it began deletes that record until `resume`, unless a whole file before the order is replaced.
 20. No promotion is saved after finding a stream's folder of records gone.
+21. How much is read or committed at a time never changes where `apply` ends, or what it says holds each stream.
 
 ## Other rules
-- A change's age runs from the time that the main copy wrote in its file, by the standby's clock. So a file that arrives over an hour late is due at once, and a standby whose clock is set forward applies changes early.
+- A change's age goes by the standby's clock, so a standby whose clock is set forward applies changes early.
 - Changes that need each other are one transaction, and go in the same commit or not at all.
 - Only the operator's `resume` lifts a stop order. A promotion can't be undone.
 - Promotion applies nothing, since the mistake may be among what's waiting. To catch up to a stop order without waiting out the hour, the operator runs `apply --delay 0s` first.

@@ -2,6 +2,8 @@
 
 Keeps a copy of an insurer's policies, claims and payments an hour behind the main one, so that a mistaken deletion can be stopped before it arrives. Numbered change files land in any order. The applier commits up to the furthest point at which the three streams agree and every change is old enough.
 
+A change's hour runs from when it was made, however late it lands. So one that lands over an hour late is due at once.
+
 It runs on Linux. A disk that ignores case isn't supported, and nothing checks for one: there the keys `a` and `A` would share a record. Build it with `stet release -o out/standby`, and put out/ on your PATH.
 
 ## Try it
@@ -69,6 +71,8 @@ A *gap* is a change of that stream, unapplied when the command began, whose file
 
 To correct a mistaken change, stop it, replace its file, and then resume.
 
+**Give `stop` before `promote`,** since a busy `run` may go on committing until the promotion is saved.
+
 `promote` is refused if a stream's folder in records/ is missing or isn't a folder, and names it. **It doesn't notice single records that have been lost.** `status` and a repeated `promote` don't look at those folders.
 
 No room is kept for a stop order. If `stop` fails on a full disk, end `run` before you make room, or it may apply the mistake before you can try again.
@@ -100,6 +104,8 @@ After an upgrade, restart `run` before you set a limit. An earlier release refus
 
 So the record files can lag during a commit, or after a crash. `run`, `apply`, `export` and `promote` each begin by finishing such a commit. To read records that agree with each other, use `export`. Commits and other exports wait until its output has been read, but `stop`, `limit`, `approve` and `promote` don't.
 
+The folders inside a standby can't be links to elsewhere.
+
 ## How sure it is
 The proofs are about one run of the program. They take the file system's answers and the clock as they come, and say nothing about crashes, other runs, or whether a command ever ends.
 
@@ -114,7 +120,7 @@ The proofs are about one run of the program. They take the file system's answers
 - A change file is only read with a limit of 256 MiB. One that's over it counts as damaged, and doesn't make the read fail.
 - Once `run` has read the state, it never exits with a file error. That it keeps going until a signal, a promotion or a damaged or missing state is only tested.
 
-Turning a file's name and JSON into a change is only tested, and so is when `run` wakes up.
+Turning a file's name and JSON into a change is only tested. So are when `run` wakes up, and the time and memory that a backlog takes.
 
 **Proved, of the deletion limit:**
 - A commit includes no change that's over the limit in the state that it saves to, by the rule above and the tallies and approvals in that state.
@@ -132,7 +138,7 @@ An approval keeps a SHA-256 digest in place of the list, so this assumes that no
 - If it succeeds, each change of the record's stream that was unapplied when it began is either held by an order, or was read whole and doesn't delete the record.
 - The search only reads, and the command changes no file but the state.
 
-That the search only fails at a disk error is only tested. So are reading a record's name, the warning about a gap, and what a refusal says, including "too late" when no deletion is found.
+That a gap doesn't make the search fail is only tested. So are reading a record's name, the warning about a gap, and what a refusal says, including "too late" when no deletion is found.
 
 **Proved, of the record files:**
 - A commit holds the writes of just the changes that it passes, in each stream's order. They're saved in the state before they're made.
@@ -162,8 +168,10 @@ The tests run the whole program on a simulated machine with kills, power losses,
 
 **Checked at run time:** a change file that's too large, cut short, misnamed or malformed counts as a gap, and a state file that's malformed or past its own stop order is refused. Neither has a checksum, so damage that leaves valid JSON isn't noticed.
 
-On one small machine, a backlog of 300,000 changes was applied in about 40 s and 13 MB, and a stop order in the middle of it took 20 ms. A change of 256 MiB takes about 1.5 GB of memory to apply if its records have 1 KB each, and 1 to 2.5 GB if it has just one. With tens of millions of tiny writes, just reading it takes about 7.5 GB. Changes that have to go together are held in memory together.
+On one small machine, a backlog of 300,000 changes was applied in about 40 s and 13 MB, and a stop order in the middle of it took 20 ms. A change of 256 MiB takes about 1.5 GB of memory to apply if its records have 1 KB each, and 1 to 2.5 GB if it has just one. Millions of tiny puts in one change take gigabytes just to read, and about 8 GB at that size. Changes that have to go together are held in memory together.
+
+To name what holds a stream, `apply` and each round of `run` may have to read a whole held backlog, but they keep only a few hundred bytes of each change. For 3,000 changes of 1 MB, that took under 20 MB. A held file is read at most twice in a round, unless files are replaced meanwhile. So 100,000 payments beside a held change with 5 million deletions took about the sum of their separate times.
 
 `stop --deleting` searched 300,000 changes in about 0.6 s and 30 MB, or 1.3 s beside a busy `run`. Finding 50,000 records in them took 2 s. It reads one change at a time, and one of nearly 256 MiB with 24 million deletions took 2.2 s and 2.5 GB.
 
-With a deletion limit, the state grows by about 60 bytes for each approved change that's waiting, and 50 for each counting change in a stream's last hour. Every commit saves it again. A backlog of 300,000 single deletions that took 3 s with no limit took 15 s under a high one, and 26 s and 170 MB when all of them were approved. A stop order then took 0.1 s.
+With a deletion limit, the state grows by about 60 bytes for each approved change that's waiting, and 50 for each counting change in a stream's last hour. Every commit saves it again, so commits grow with it. A backlog of a million single deletions that took 8 s with no limit took 9 s under a high one, and 11 s and 430 MB when all of them were approved. A stop order then took 0.2 s.
