@@ -5,7 +5,8 @@ import server/scenarios {
   run_command, start_command, wait, write_file,
 }
 import ./scene {
-  land, output_of, reached, reasons, record, refusal, ship, with_limit, with_standby,
+  apply, last_may, output_of, positions_in, reasons, record, refusal, ship, with_limit,
+  with_standby,
 }
 
 with scenarios
@@ -42,9 +43,9 @@ test "an approval lifts neither the delay nor a stop order" {
     ship("claims-2", at: "08:30", delete: `"C-2"`)
     _ = output_of("stop s --before claims-1")
     _ = output_of("approve s claims-3")
-    expect reached() == "policies-0 claims-0 payments-0"
+    expect apply() == "policies-0 claims-0 payments-0"
     _ = output_of("resume s")
-    expect reached() == "policies-0 claims-1 payments-0"
+    expect apply() == "policies-0 claims-1 payments-0"
   })
 }
 
@@ -54,9 +55,9 @@ test "an approval covers a change only while it has the same delete list" {
   with_deletions_held(() => {
     _ = output_of("approve s claims-3")
     ship("claims-2", delete: other)
-    expect reached() == "policies-0 claims-1 payments-0"
+    expect apply(exit_code: 4) == "policies-0 claims-1 payments-0"
     ship("claims-2", at: "07:01", put: `"C-5":5`, delete: `"C-2", "C-3"`)
-    expect reached() == "policies-0 claims-3 payments-0"
+    expect apply() == "policies-0 claims-3 payments-0"
   })
 }
 
@@ -66,7 +67,7 @@ test "only the last approval of a change counts, even if it had no deletions the
     ship("claims-1", delete: each("", `"C-9"`))
     _ = output_of("approve s claims-1")
     ship("claims-1", delete: `"C-1"`)
-    expect reached() == "policies-0 claims-0 payments-0"
+    expect apply(exit_code: 4) == "policies-0 claims-0 payments-0"
   })
 }
 
@@ -85,14 +86,14 @@ test "an approved change adds neither its deletions nor its time to a tally" {
   is_applied_first = each(false, true)
   with_limit(1, () => {
     ship("claims-1", at: "05:00", delete: `"C-1"`)
-    _ = reached()
+    _ = apply()
     ship("claims-2", at: "07:00", delete: `"C-2","C-3"`)
     _ = output_of("approve s claims-2")
-    if is_applied_first { _ = reached() }
+    if is_applied_first { _ = apply() }
     ship("claims-3", at: "05:59", delete: `"C-4"`)
-    expect reached() == "policies-0 claims-2 payments-0"
+    expect apply(exit_code: 4) == "policies-0 claims-2 payments-0"
     ship("claims-3", at: "07:00", delete: `"C-4"`)
-    expect reached() == "policies-0 claims-3 payments-0"
+    expect apply() == "policies-0 claims-3 payments-0"
   })
 }
 
@@ -104,7 +105,7 @@ fn expect_refusal(last: Str, message: Str) {
 test "an approval that's refused says why, and saves nothing" {
   with_standby(() => {
     ship("claims-1")
-    _ = reached()
+    _ = apply()
     ship("claims-2", delete: `"C-1"`)
     expect_refusal("claims-2", "there's no deletion limit, so nothing needs approval")
     _ = output_of("limit s --deletes 0")
@@ -155,7 +156,7 @@ test "an approval that races a commit and a prune approves just what's left" {
       1s,
       () => output_of("approve s claims-2"),
       _ => {
-        positions = reached()
+        positions = positions_in(run_command("apply s"))
         _ = output_of("prune s")
         positions
       },
@@ -164,7 +165,7 @@ test "an approval that races a commit and a prune approves just what's left" {
     if operation == 60 { expect positions is none }  // So no operation was left out.
     deletes = if positions == "policies-0 claims-1 payments-0" { 2 } else { 3 }
     expect printed == "approved through claims-2, deletes {deletes}\n"
-    expect reached() == "policies-0 claims-3 payments-0"
+    expect apply() == "policies-0 claims-3 payments-0"
   })
 }
 
@@ -177,7 +178,7 @@ test "deletions that a commit has read never arrive on the approval of others" {
     (_, approval) = sim.pause_at_file_operation(
       operation,
       1s,
-      () => reached(),
+      () => positions_in(run_command("apply s")),
       _ => {
         ship("claims-2", delete: `"C-2"`)
         output_of("approve s claims-2")
@@ -185,7 +186,7 @@ test "deletions that a commit has read never arrive on the approval of others" {
     )
 
     if operation == 200 { expect approval is none }  // So no operation was left out.
-    _ = reached()
+    _ = apply(exit_code: if approval is none { 4 } else { 0 })
     expect record("claims/C-1") == "1\n"
       and (record("claims/C-2") is none) == (approval is not none)
   })
@@ -211,13 +212,19 @@ test "a standby from before the limit is limited, held, pruned and approved" {
     write_file("s/records/claims/C-3.json", `{"cents":300}`)
     write_file("s/records/claims/C-4.json", `{"cents":400}`)
     write_file("s/records/payments/Y-1.json", `{"cents":100}`)
-    land("claims-2", "2026-05-04T09:10", `"needs": {}, "delete": ["C-1"]`)
-    land("claims-3", "2026-05-04T09:20", `"needs": {}, "delete": ["C-2"]`)
-    land("claims-4", "2026-05-04T10:10", `"needs": {}, "delete": ["C-3"]`)
-    land("claims-5", "2026-05-04T10:15", `"needs": {}, "delete": ["C-4"]`)
-    land("claims-6", "2026-05-04T10:16", `"needs": {}, "put": {"C-6": {"cents": 600}}`)
-    land("policies-2", "2026-05-04T10:15", `"needs": {}, "delete": ["P-1", "P-9"]`)
-    land("payments-2", "2026-05-04T10:17", `"needs": {"claims": 5}, "put": {"Y-2": {"cents": 200}}`)
+    ship("claims-2", at: "09:10", on: last_may, delete: `"C-1"`)
+    ship("claims-3", at: "09:20", on: last_may, delete: `"C-2"`)
+    ship("claims-4", at: "10:10", on: last_may, delete: `"C-3"`)
+    ship("claims-5", at: "10:15", on: last_may, delete: `"C-4"`)
+    ship("claims-6", at: "10:16", on: last_may, put: `"C-6": {"cents": 600}`)
+    ship("policies-2", at: "10:15", on: last_may, delete: `"P-1", "P-9"`)
+    ship(
+      "payments-2",
+      at: "10:17",
+      on: last_may,
+      needs: `"claims": 5`,
+      put: `"Y-2": {"cents": 200}`,
+    )
     expect output_of("limit s --deletes 2") == """
       standby, 3600s behind
       applied policies-1 claims-1 payments-1
@@ -237,7 +244,7 @@ test "a standby from before the limit is limited, held, pruned and approved" {
 
     expect output_of("approve s claims-6") == "approved through claims-6, deletes 1\n"
 
-    land("claims-5", "2026-05-04T10:15", `"needs": {}, "delete": ["C-9"]`)
+    ship("claims-5", at: "10:15", on: last_may, delete: `"C-9"`)
     expect alarm_of("apply s --delay 0s") == """
       applied policies-2 claims-4 payments-1
       policies: waiting for policies-3, which is missing
@@ -246,15 +253,15 @@ test "a standby from before the limit is limited, held, pruned and approved" {
 
       """
 
-    land("claims-5", "2026-05-04T10:15", `"needs": {}, "delete": ["C-4", "C-8", "C-9"]`)
+    ship("claims-5", at: "10:15", on: last_may, delete: `"C-4", "C-8", "C-9"`)
     expect output_of("approve s claims-5") == "approved through claims-5, deletes 3\n"
 
-    land("claims-7", "2026-05-04T10:20", `"needs": {}, "delete": ["C-6"]`)
-    land("claims-8", "2026-05-04T08:00", `"needs": {}, "delete": ["C-7"]`)
-    land("claims-10", "2026-05-04T11:20", `"needs": {}, "delete": ["C-10", "C-11"]`)
+    ship("claims-7", at: "10:20", on: last_may, delete: `"C-6"`)
+    ship("claims-8", at: "08:00", on: last_may, delete: `"C-7"`)
+    ship("claims-10", at: "11:20", on: last_may, delete: `"C-10", "C-11"`)
     expect_refusal("claims-10", "claims-9.json is missing, so nothing was approved")
 
-    land("policies-3", "2099-01-01T00:00", `"needs": {}, "delete": ["P-2", "P-3", "P-4"]`)
+    ship("policies-3", at: "00:00", on: "2099-01-01", delete: `"P-2", "P-3", "P-4"`)
     expect alarm_of("status s") == """
       standby, 3600s behind
       applied policies-2 claims-4 payments-1

@@ -15,6 +15,17 @@ test "a change file gives its time, its needs and its writes" {
   ]
 }
 
+test "a put or a delete that's left out is the same as an empty one" {
+  (field, empty) =
+    each((`,"put":{"C-1":{"cents": 1.50}}`, `,"put":{}`), (`,"delete":["C-0"]`, `,"delete":[]`))
+  change = parse(claim_7, sample.replace(field, ""))
+  expect change.writes.size == 1 and change == parse(claim_7, sample.replace(field, empty))
+}
+
+test "spaces between the fields, and a line's end after them, make no difference" {
+  expect parse(claim_7, sample.replace(",", ", ") + "\n") == parse(claim_7, sample)
+}
+
 test "a time may have nanoseconds" {
   expect parse(claim_7, sample.replace(":00+", ":00.123456789+")).needs.policies == 12
 }

@@ -5,7 +5,7 @@ import server/scenarios {
   CommandResult, check_all_or_nothing, check_concurrent, main_host, power_loss, read_file,
   run_command, write_file,
 }
-import ./scene { apply, land, output_of, record, refusal, ship, with_limit, with_standby }
+import ./scene { apply, last_may, output_of, record, refusal, ship, with_limit, with_standby }
 
 with scenarios
 
@@ -315,13 +315,12 @@ fn with_one_change_in_each_stream(story: fn()) {
 
 test "a deletion that lands in a gap after the search is stopped too" {
   with_one_change_in_each_stream(() => {
-    made = "2026-05-04T09:10"
-    land("policies-2", made, `"needs": {}, "put": {"P-2": {"holder": "Bo"}}`)
-    land("policies-5", made, `"needs": {}, "delete": ["P-1"]`)
+    ship("policies-2", at: "09:10", on: last_may, put: `"P-2": {"holder": "Bo"}`)
+    ship("policies-5", at: "09:10", on: last_may, delete: `"P-1"`)
     write_file("s/inbox/claims-2.json", `{"stream": "claims", "num`)
-    land("claims-3", made, `"needs": {}, "delete": ["C-1"]`)
-    land("payments-2", made, `"needs": {}, "delete": ["Y-1"]`)
-    land("payments-4", made, `"needs": {}, "put": {"Y-4": {"cents": 400}}`)
+    ship("claims-3", at: "09:10", on: last_may, delete: `"C-1"`)
+    ship("payments-2", at: "09:10", on: last_may, delete: `"Y-1"`)
+    ship("payments-4", at: "09:10", on: last_may, put: `"Y-4": {"cents": 400}`)
 
     state =
       "standby, 3600s behind\napplied policies-1 claims-1 payments-1\nstop before policies-3\n"
@@ -343,8 +342,8 @@ test "a deletion that lands in a gap after the search is stopped too" {
         + "which is missing or damaged and may delete it too\n",
     }
 
-    land("policies-3", made, `"needs": {}, "delete": ["P-1"]`)
-    land("claims-2", made, `"needs": {}, "delete": ["C-1"]`)
+    ship("policies-3", at: "09:10", on: last_may, delete: `"P-1"`)
+    ship("claims-2", at: "09:10", on: last_may, delete: `"C-1"`)
     expect output_of("apply s") == """
       applied policies-2 claims-1 payments-1
       policies: waiting for policies-3, which is held by a stop order
@@ -367,19 +366,32 @@ test "a deletion that lands in a gap after the search is stopped too" {
 test "a standby with a backlog has its deletions stopped by their records" {
   with_one_change_in_each_stream(() => {
     write_file("s/records/policies/P-10.json", `{"holder":"Bo"}`)
-    land("policies-2", "2026-05-04T09:10", `"needs": {}, "put": {"P-1": {"holder": "Ada Lee"}}`)
-    land("policies-3", "2026-05-04T09:20", `"needs": {}, "delete": ["P-10"]`)
-    land("policies-4", "2026-05-04T09:30", `"needs": {}, "delete": ["P-3", "P-1"]`)
-    land(
+    ship("policies-2", at: "09:10", on: last_may, put: `"P-1": {"holder": "Ada Lee"}`)
+    ship("policies-3", at: "09:20", on: last_may, delete: `"P-10"`)
+    ship("policies-4", at: "09:30", on: last_may, delete: `"P-3", "P-1"`)
+    ship(
       "policies-5",
-      "2026-05-04T09:40",
-      `"needs": {}, "put": {"P-1": {"holder": "Cy"}, "P-5": {"holder": "Di"}}`,
+      at: "09:40",
+      on: last_may,
+      put: `"P-1": {"holder": "Cy"}, "P-5": {"holder": "Di"}`,
     )
-    land("policies-6", "2026-05-04T09:50", `"needs": {}, "delete": ["P-1"]`)
-    land("claims-2", "2026-05-04T09:05", `"needs": {}, "delete": ["P-1"]`)
-    land("claims-3", "2026-05-04T09:35", `"needs": {"policies": 4}, "put": {"C-3": {"cents": 300}}`)
-    land("claims-4", "2999-01-01T00:00", `"needs": {}, "delete": ["C-1", "P-5"]`)
-    land("payments-2", "2026-05-04T09:15", `"needs": {"claims": 2}, "put": {"Y-2": {"cents": 200}}`)
+    ship("policies-6", at: "09:50", on: last_may, delete: `"P-1"`)
+    ship("claims-2", at: "09:05", on: last_may, delete: `"P-1"`)
+    ship(
+      "claims-3",
+      at: "09:35",
+      on: last_may,
+      needs: `"policies": 4`,
+      put: `"C-3": {"cents": 300}`,
+    )
+    ship("claims-4", at: "00:00", on: "2999-01-01", delete: `"C-1", "P-5"`)
+    ship(
+      "payments-2",
+      at: "09:15",
+      on: last_may,
+      needs: `"claims": 2`,
+      put: `"Y-2": {"cents": 200}`,
+    )
     expect output_of("stop s --deleting policies/P-1") == """
       standby, 3600s behind
       applied policies-1 claims-1 payments-1
@@ -415,7 +427,7 @@ test "a standby with a backlog has its deletions stopped by their records" {
 
       """
 
-    land("payments-3", "2026-05-04T10:00", `"needs": {}, "delete": ["Y-2"]`)
+    ship("payments-3", at: "10:00", on: last_may, delete: `"Y-2"`)
     expect output_of("stop s --deleting payments/Y-2 --deleting policies/P-3 --deleting claims/C-1")
       == """
         standby, 3600s behind

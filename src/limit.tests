@@ -5,7 +5,7 @@ import server/scenarios {
   wait, write_file,
 }
 import ./scene {
-  output_of, reached, reasons, record, ship, with_commit_waiting, with_limit, with_standby,
+  apply, output_of, reasons, record, ship, with_commit_waiting, with_limit, with_standby,
 }
 
 with scenarios
@@ -52,7 +52,7 @@ test "each entry is a deletion, and a change that's over holds all that follows 
     ship("policies-1", delete: `"P-1","P-2"`)
     ship("payments-1", needs: `"claims":2`)
     _ = output_of("resume s")
-    expect reached(each("", "--delay 0s")) == "policies-1 claims-1 payments-0"
+    expect apply(each("", "--delay 0s"), exit_code: 4) == "policies-1 claims-1 payments-0"
     expect record("claims/C-1") == "1\n"
       and reasons() == [over, "behind claims-2", "needs claims-2"]
   })
@@ -61,27 +61,27 @@ test "each entry is a deletion, and a change that's over holds all that follows 
 test "a tally outlasts a restart, a prune and another limit, but not --off" {
   with_limit(1, () => {
     ship("claims-1", delete: `"C-1"`)
-    _ = reached()
+    _ = apply()
     _ = output_of("prune s")
     power_loss()
     ship("claims-2", at: "07:59", delete: `"C-2"`)
     ship("claims-3", at: "07:59", delete: `"C-3"`)
-    expect reached() == "policies-0 claims-1 payments-0"
+    expect apply(exit_code: 4) == "policies-0 claims-1 payments-0"
     _ = output_of("limit s --deletes 2")
-    expect reached() == "policies-0 claims-2 payments-0"
+    expect apply(exit_code: 4) == "policies-0 claims-2 payments-0"
     _ = output_of("limit s --off")
     _ = output_of("limit s --deletes 1")
-    expect reached() == "policies-0 claims-3 payments-0"
+    expect apply() == "policies-0 claims-3 payments-0"
   })
 }
 
 test "what was applied with no limit doesn't count" {
   with_standby(() => {
     ship("claims-1", delete: `"C-1"`)
-    _ = reached()
+    _ = apply()
     _ = output_of("limit s --deletes 1")
     ship("claims-2", delete: `"C-2"`)
-    expect reached() == "policies-0 claims-2 payments-0"
+    expect apply() == "policies-0 claims-2 payments-0"
   })
 }
 
@@ -110,7 +110,7 @@ test "whatever interrupts a commit, each of its deletions counts just once" {
     _ = output_of("prune s")
     power_loss()
     for number in 2..=3 { ship("claims-{number}", delete: `"C-2"`) }
-    expect reached() == "policies-0 claims-2 payments-0"
+    expect apply(exit_code: 4) == "policies-0 claims-2 payments-0"
   })
 }
 
@@ -127,8 +127,10 @@ test "a limit that races a commit is obeyed, unless the positions that it prints
 
     if operation == 120 { expect limit is none }  // So no operation was left out.
     printed = limit else return
-    expect printed.lines()[1] == "applied {reached()}"
-    expect (record("policies/P-2") is none) == printed.contains("policies-2")
+    was_passed = printed.contains("policies-2")
+    positions = apply(exit_code: if was_passed { 0 } else { 4 })
+    expect printed.lines()[1] == "applied {positions}"
+    expect (record("policies/P-2") is none) == was_passed
   })
 }
 

@@ -4,7 +4,9 @@ import sim
 import server/scenarios {
   main_host, power_loss, remove_file, run_command, start_command, wait, write_file,
 }
-import ./scene { apply, output_of, record, refusal, ship, with_commit_waiting, with_standby }
+import ./scene {
+  apply, last_may, output_of, record, refusal, ship, with_commit_waiting, with_standby,
+}
 
 with scenarios
 
@@ -153,7 +155,7 @@ test "promotion is refused while a stream's records are gone" {
     )
     write_file("s/records/policies/P-1.json", `{"holder":"Ada"}`)
     write_file("s/records/payments/Y-1.json", `{"cents":100}`)
-    scene.land("policies-2", "2026-05-04T09:10", `"needs": {}, "delete": ["P-1"]`)
+    ship("policies-2", at: "09:10", on: last_may, delete: `"P-1"`)
     expect run_command("promote s") == lost("claims")
     write_file("s/records/claims", "not a folder\n")
     expect run_command("promote s") == lost("claims")

@@ -27,28 +27,37 @@ pub fn refusal(message: Str) -> CommandResult {
 }
 
 // Runs apply, and returns the positions that it reaches.
-pub fn apply(options: Str = "") -> Text {
-  output_of("apply s {options}").lines()[0].trim_prefix("applied ")
+pub fn apply(options: Str = "", exit_code: Int = 0) -> Text {
+  result = run_command("apply s {options}")
+  expect result.exit_code == exit_code
+  positions_in(result)
+}
+
+// Returns the positions that an apply printed.
+pub fn positions_in(result: CommandResult) -> Text {
+  expect result.stderr == ""
+  result.stdout.lines()[0].trim_prefix("applied ")
 }
 
 // Puts a change in the inbox. `needs` and `put` are the insides of their JSON objects.
-pub fn ship(name: Str, at: Str = "07:00", needs: Str = "", put: Str = "", delete: Str = "") {
+pub fn ship(
+  name: Str,
+  at: Str = "07:00",
+  on: Str = "2027-03-01",
+  needs: Str = "",
+  put: Str = "",
+  delete: Str = "",
+) {
   (stream, number) = name.cut('-')
   write_file(
     "s/inbox/{name}.json",
-    "\{\"stream\":\"{stream}\",\"number\":{number else ""},\"time\":\"2027-03-01T{at}:00Z\","
+    "\{\"stream\":\"{stream}\",\"number\":{number else ""},\"time\":\"{on}T{at}:00Z\","
       + "\"needs\":\{{needs}},\"put\":\{{put}},\"delete\":[{delete}]}",
   )
 }
 
-// Puts a change in the inbox, with any date.
-pub fn land(name: Str, time: Str, rest: Str) {
-  (stream, number) = name.cut('-')
-  write_file(
-    "s/inbox/{name}.json",
-    "\{\"stream\": \"{stream}\", \"number\": {number else ""}, \"time\": \"{time}:00Z\", {rest}}\n",
-  )
-}
+// A day that's long past on this machine.
+pub const last_may = "2026-05-04"
 
 pub fn record(name: Str) -> Text? { read_file("s/records/{name}.json") }
 
@@ -93,13 +102,6 @@ pub fn with_limit(allowance: Int, scene: fn()) {
     _ = output_of("limit s --deletes {allowance}")
     scene()
   })
-}
-
-// Runs apply, and returns the positions that it reaches, whatever holds it there.
-pub fn reached(options: Str = "") -> Text {
-  result = run_command("apply s {options}")
-  expect result.stderr == ""
-  result.stdout.lines()[0].trim_prefix("applied ")
 }
 
 // Returns what `status` says last of each unapplied change.
