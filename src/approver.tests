@@ -5,8 +5,8 @@ import server/scenarios {
   run_command, start_command, wait, write_file,
 }
 import ./scene {
-  apply, last_may, output_of, positions_in, reasons, record, refusal, ship, with_limit,
-  with_standby,
+  apply, expect_refusal, last_may, output_of, positions_in, reasons, record, ship, with_limit,
+  with_old_standby, with_standby,
 }
 
 with scenarios
@@ -97,28 +97,29 @@ test "an approved change adds neither its deletions nor its time to a tally" {
   })
 }
 
-fn expect_refusal(last: Str, message: Str) {
-  saved = read_file("s/state.json")
-  expect run_command("approve s {last}") == refusal(message) and read_file("s/state.json") == saved
-}
-
 test "an approval that's refused says why, and saves nothing" {
   with_standby(() => {
     ship("claims-1")
     _ = apply()
     ship("claims-2", delete: `"C-1"`)
-    expect_refusal("claims-2", "there's no deletion limit, so nothing needs approval")
+    expect_refusal("approve s claims-2", "there's no deletion limit, so nothing needs approval")
     _ = output_of("limit s --deletes 0")
-    expect_refusal("claims-1", "claims-1 has been applied already, so nothing was approved")
+    expect_refusal(
+      "approve s claims-1",
+      "claims-1 has been applied already, so nothing was approved",
+    )
 
     write_file(
       "s/inbox/claims-4.json",
       `{"stream":"claims","number":7,"time":"2027-03-01T07:00:00Z","needs":{}}`,
     )
-    expect_refusal("claims-{Int.max_value()}", "claims-3.json is missing, so nothing was approved")
+    expect_refusal(
+      "approve s claims-{Int.max_value()}",
+      "claims-3.json is missing, so nothing was approved",
+    )
     ship("claims-3")
     expect_refusal(
-      "claims-5",
+      "approve s claims-5",
       "claims-4.json is damaged (it holds claims-7), so nothing was approved",
     )
     expect run_command("approve s {each("", "claims", "claims-0", "claims-2 claims-3")}").exit_code
@@ -200,18 +201,10 @@ fn alarm_of(command: Str) -> Text {
 }
 
 test "a standby from before the limit is limited, held, pruned and approved" {
-  scene.on_empty_machine(() => {
-    write_file(
-      "s/state.json",
-      `{"delay":3600000,"applied":{"policies":1,"claims":1,"payments":1},`
-        + `"newest":"2026-05-04T09:02:00.000Z","stops":[],"resumes":0,"unfinished":[]}`,
-    )
-    write_file("s/records/policies/P-1.json", `{"holder":"Ada"}`)
-    write_file("s/records/claims/C-1.json", `{"cents":100}`)
+  with_old_standby(() => {
     write_file("s/records/claims/C-2.json", `{"cents":200}`)
     write_file("s/records/claims/C-3.json", `{"cents":300}`)
     write_file("s/records/claims/C-4.json", `{"cents":400}`)
-    write_file("s/records/payments/Y-1.json", `{"cents":100}`)
     ship("claims-2", at: "09:10", on: last_may, delete: `"C-1"`)
     ship("claims-3", at: "09:20", on: last_may, delete: `"C-2"`)
     ship("claims-4", at: "10:10", on: last_may, delete: `"C-3"`)
@@ -259,7 +252,7 @@ test "a standby from before the limit is limited, held, pruned and approved" {
     ship("claims-7", at: "10:20", on: last_may, delete: `"C-6"`)
     ship("claims-8", at: "08:00", on: last_may, delete: `"C-7"`)
     ship("claims-10", at: "11:20", on: last_may, delete: `"C-10", "C-11"`)
-    expect_refusal("claims-10", "claims-9.json is missing, so nothing was approved")
+    expect_refusal("approve s claims-10", "claims-9.json is missing, so nothing was approved")
 
     ship("policies-3", at: "00:00", on: "2099-01-01", delete: `"P-2", "P-3", "P-4"`)
     expect alarm_of("status s") == """

@@ -5,7 +5,10 @@ import server/scenarios {
   CommandResult, check_all_or_nothing, check_concurrent, main_host, power_loss, read_file,
   run_command, write_file,
 }
-import ./scene { apply, last_may, output_of, record, refusal, ship, with_limit, with_standby }
+import ./scene {
+  apply, expect_refusal, last_may, output_of, record, refusal, ship, too_late, with_limit,
+  with_old_standby, with_standby,
+}
 
 with scenarios
 
@@ -15,11 +18,6 @@ fn orders_after(options: Str) -> List<Text> {
     .lines()
     .filter(line => line.starts_with("stop "))
     .map(line => copy line)
-}
-
-fn expect_refusal(options: Str, message: Str) {
-  saved = read_file("s/state.json")
-  expect run_command("stop s {options}") == refusal(message) and read_file("s/state.json") == saved
 }
 
 // P-1 has been deleted once and put back. Now it's about to be deleted again, and so is C-1.
@@ -56,7 +54,7 @@ test "only a deletion of that very key in that stream counts" {
     ship("claims-1", delete: `"P-1"`)
     ship("policies-1", put: `"P-1":1,"P-2":{"delete":["P-1"]}`)
     ship("policies-2", delete: `"P-10","p-1","P-","P-1.json","XP-1"`)
-    expect_refusal("--deleting policies/P-1", "no waiting change deletes policies/P-1")
+    expect_refusal("stop s --deleting policies/P-1", "no waiting change deletes policies/P-1")
     ship("policies-3", delete: `"P\u002d1"`)
     expect orders_after("--deleting policies/P-1") == ["stop before policies-3"]
   })
@@ -102,7 +100,7 @@ test "if a record has no waiting deletion, the first such is named and nothing i
   name = each("payments/Y-1", "policies/P-0", "claims/{"k".repeat(250)}")
   with_deletions_waiting(
     () => expect_refusal(
-      "--deleting policies/P-1 --deleting {name} --deleting policies/P-9",
+      "stop s --deleting policies/P-1 --deleting {name} --deleting policies/P-9",
       "no waiting change deletes {name}",
     )
   )
@@ -128,7 +126,7 @@ test "after a promotion it's refused for that reason, whether or not there's a d
   with_deletions_waiting(() => {
     _ = output_of("promote s")
     expect_refusal(
-      "--deleting policies/{each("P-1", "P-9")}",
+      "stop s --deleting policies/{each("P-1", "P-9")}",
       "this copy has been promoted, and is no longer a standby",
     )
   })
@@ -137,7 +135,7 @@ test "after a promotion it's refused for that reason, whether or not there's a d
 test "a missing inbox isn't taken for one with no deletion" {
   with_standby(() => {
     main_host().run_function(() => io.remove("s/inbox"))
-    expect_refusal("--deleting claims/C-1", `"s/inbox": no such file or folder`)
+    expect_refusal("stop s --deleting claims/C-1", `"s/inbox": no such file or folder`)
   })
 }
 
@@ -156,7 +154,7 @@ test "it leaves an unfinished commit alone, and can't stop that commit's deletio
   scene.with_commit_waiting(() => {
     scene.interrupt_commit()
     ship("claims-2", delete: `"C-1"`)
-    expect_refusal("--deleting policies/P-2", "no waiting change deletes policies/P-2")
+    expect_refusal("stop s --deleting policies/P-2", "no waiting change deletes policies/P-2")
     expect orders_after("--deleting claims/C-1") == ["stop before claims-2"]
     expect record("claims/C-1") is none
   })
@@ -198,13 +196,6 @@ fn race(options: Str, operation: Int, others: [Str]) -> (CommandResult, Bool) {
 // A stop begins with the file operation that opens the state. A later one opens its first change.
 const opens_state = 1
 const opens_change = 5
-
-fn too_late(change: Str) -> CommandResult {
-  refusal(
-    "the order to stop before {change} is too late, so no order was saved. "
-      + "With no option, stop holds the standby here"
-  )
-}
 
 test "a search that races a commit is either obeyed or refused" {
   run_as_written()  // Other tests damage the inputs of these commands.
@@ -299,22 +290,8 @@ test "a gap that's filled and passed under the search makes it too late, whateve
   })
 }
 
-fn with_one_change_in_each_stream(story: fn()) {
-  scene.on_empty_machine(() => {
-    write_file(
-      "s/state.json",
-      `{"delay":3600000,"applied":{"policies":1,"claims":1,"payments":1},`
-        + `"newest":"2026-05-04T09:02:00.000Z","stops":[],"resumes":0,"unfinished":[]}`,
-    )
-    write_file("s/records/policies/P-1.json", `{"holder":"Ada"}`)
-    write_file("s/records/claims/C-1.json", `{"cents":100}`)
-    write_file("s/records/payments/Y-1.json", `{"cents":100}`)
-    story()
-  })
-}
-
 test "a deletion that lands in a gap after the search is stopped too" {
-  with_one_change_in_each_stream(() => {
+  with_old_standby(() => {
     ship("policies-2", at: "09:10", on: last_may, put: `"P-2": {"holder": "Bo"}`)
     ship("policies-5", at: "09:10", on: last_may, delete: `"P-1"`)
     write_file("s/inbox/claims-2.json", `{"stream": "claims", "num`)
@@ -332,7 +309,7 @@ test "a deletion that lands in a gap after the search is stopped too" {
     }
 
     expect_refusal(
-      "--deleting payments/Y-1 --deleting claims/C-9",
+      "stop s --deleting payments/Y-1 --deleting claims/C-9",
       "no waiting change deletes claims/C-9, but claims-2 is missing or damaged",
     )
     expect run_command("stop s --deleting claims/C-1 --deleting payments/Y-1") == CommandResult {
@@ -364,7 +341,7 @@ test "a deletion that lands in a gap after the search is stopped too" {
 }
 
 test "a standby with a backlog has its deletions stopped by their records" {
-  with_one_change_in_each_stream(() => {
+  with_old_standby(() => {
     write_file("s/records/policies/P-10.json", `{"holder":"Bo"}`)
     ship("policies-2", at: "09:10", on: last_may, put: `"P-1": {"holder": "Ada Lee"}`)
     ship("policies-3", at: "09:20", on: last_may, delete: `"P-10"`)
@@ -408,10 +385,10 @@ test "a standby with a backlog has its deletions stopped by their records" {
       """
 
     expect_refusal(
-      "--deleting claims/C-1 --deleting policies/P-10",
+      "stop s --deleting claims/C-1 --deleting policies/P-10",
       "no waiting change deletes policies/P-10",
     )
-    expect_refusal("--deleting policies/P-5", "no waiting change deletes policies/P-5")
+    expect_refusal("stop s --deleting policies/P-5", "no waiting change deletes policies/P-5")
     expect run_command("stop s --deleting P-1") is CommandResult { exit_code: 2, stdout: "", .. }
     expect run_command("stop s --deleting claims/C-1 --before payments-3")
       is CommandResult { exit_code: 2, stdout: "", .. }

@@ -5,7 +5,8 @@ import server/scenarios {
   main_host, power_loss, remove_file, run_command, start_command, wait, write_file,
 }
 import ./scene {
-  apply, last_may, output_of, record, refusal, ship, with_commit_waiting, with_standby,
+  apply, last_may, output_of, record, refusal, ship, with_commit_waiting, with_old_standby,
+  with_standby,
 }
 
 with scenarios
@@ -147,14 +148,8 @@ fn lost(stream: Str) -> scenarios.CommandResult {
 }
 
 test "promotion is refused while a stream's records are gone" {
-  scene.on_empty_machine(() => {
-    write_file(
-      "s/state.json",
-      `{"delay":3600000,"applied":{"policies":1,"claims":1,"payments":1},`
-        + `"newest":"2026-05-04T09:02:00.000Z","stops":[],"resumes":0,"unfinished":[]}`,
-    )
-    write_file("s/records/policies/P-1.json", `{"holder":"Ada"}`)
-    write_file("s/records/payments/Y-1.json", `{"cents":100}`)
+  with_old_standby(() => {
+    lose_records("claims", leaves_file: false)
     ship("policies-2", at: "09:10", on: last_may, delete: `"P-1"`)
     expect run_command("promote s") == lost("claims")
     write_file("s/records/claims", "not a folder\n")

@@ -26,6 +26,19 @@ pub fn refusal(message: Str) -> CommandResult {
   CommandResult { exit_code: 1, stderr: "standby: {message}\n" }
 }
 
+pub fn too_late(change: Str) -> CommandResult {
+  refusal(
+    "the order to stop before {change} is too late, so no order was saved. "
+      + "With no option, stop holds the standby here"
+  )
+}
+
+// Runs a command that has to be refused, and to leave the state as it was.
+pub fn expect_refusal(command: Str, message: Str) {
+  saved = read_file("s/state.json")
+  expect run_command(command) == refusal(message) and read_file("s/state.json") == saved
+}
+
 // Runs apply, and returns the positions that it reaches.
 pub fn apply(options: Str = "", exit_code: Int = 0) -> Text {
   result = run_command("apply s {options}")
@@ -72,11 +85,33 @@ pub fn with_commit_waiting(scene: fn()) {
   })
 }
 
-// Saves that commit, but leaves it unfinished in the record files.
-pub fn interrupt_commit() {
+// Saves that commit, which can't be finished in the record files until `meanwhile` is done.
+pub fn while_commit_is_stuck(meanwhile: fn()) {
   write_file("s/records/claims/C-1.json/in-the-way", "")
   expect run_command("apply s").exit_code == 1
+  meanwhile()
   main_host().run_function(() => io.remove_tree("s/records/claims/C-1.json"))
+}
+
+// Saves that commit, but leaves it unfinished in the record files.
+pub fn interrupt_commit() {
+  while_commit_is_stuck(() => {})
+}
+
+// Each stream has one change applied, and one record. The state is written out as a release from
+// before the deletion limit saved it, so these tests also show that such a state still opens.
+pub fn with_old_standby(scene: fn()) {
+  on_empty_machine(() => {
+    write_file(
+      "s/state.json",
+      `{"delay":3600000,"applied":{"policies":1,"claims":1,"payments":1},`
+        + `"newest":"2026-05-04T09:02:00.000Z","stops":[],"resumes":0,"unfinished":[]}`,
+    )
+    write_file("s/records/policies/P-1.json", `{"holder":"Ada"}`)
+    write_file("s/records/claims/C-1.json", `{"cents":100}`)
+    write_file("s/records/payments/Y-1.json", `{"cents":100}`)
+    scene()
+  })
 }
 
 // A reader has the lock on records/ until `meanwhile` is done, as a stalled export would.

@@ -3,7 +3,7 @@ import sim
 import server/scenarios {
   check_all_or_nothing, check_concurrent, power_loss, run_command, write_file,
 }
-import ./scene { apply, output_of, record, refusal, ship, with_commit_waiting, with_standby }
+import ./scene { apply, output_of, record, ship, too_late, with_commit_waiting, with_standby }
 
 with scenarios
 
@@ -198,10 +198,7 @@ test "orders are listed once each in the order given, and one that's too late sa
     expect apply() == "policies-1 claims-1 payments-0"
 
     expect run_command("stop s --before payments-1 --before claims-1 --before payments-9")
-      == refusal(
-        "the order to stop before claims-1 is too late, so no order was saved. "
-          + "With no option, stop holds the standby here"
-      )
+      == too_late("claims-1")
 
     expect output_of("stop s --at 2027-03-01T07:20:00Z --at 2027-03-01T07:45:00Z")
       == "standby, 3600s behind\napplied policies-1 claims-1 payments-0\n{orders}"

@@ -3,7 +3,7 @@ import server/scenarios {
   check_all_or_nothing, check_concurrent, power_loss, run_command, write_file,
 }
 import ./scene {
-  apply, on_empty_machine, output_of, record, refusal, ship, with_commit_waiting, with_standby,
+  apply, on_empty_machine, output_of, record, ship, with_commit_waiting, with_standby,
 }
 
 with scenarios
@@ -97,14 +97,13 @@ test "whatever interrupts a commit and then its recovery, each record gets its l
 
 test "a commit that can't be finished holds back later ones until it can" {
   with_commit_waiting(() => {
-    write_file("s/records/claims/C-1.json/in-the-way", "")
-    expect run_command("apply s").exit_code == 1
-    ship("payments-1", put: `"Y-1":1`)
-    expect run_command("apply s").exit_code == 1 and record("payments/Y-1") is none
-    expect output_of("status s")
-      .contains("policies-2 claims-1 payments-0\nthe last commit is still")
+    scene.while_commit_is_stuck(() => {
+      ship("payments-1", put: `"Y-1":1`)
+      expect run_command("apply s").exit_code == 1 and record("payments/Y-1") is none
+      expect output_of("status s")
+        .contains("policies-2 claims-1 payments-0\nthe last commit is still")
+    })
 
-    scenarios.main_host().run_function(() => io.remove_tree("s/records/claims/C-1.json"))
     expect output_of("export s") == after
     expect apply() == "policies-2 claims-1 payments-1"
   })
@@ -164,9 +163,7 @@ test "recovery also sweeps up a temporary file for a record that it doesn't writ
   // A real kill left this name.
   leftover = "s/records/payments/.k805.json.e9ec4731b245378f.saving~"
   with_commit_waiting(() => {
-    write_file("s/records/claims/C-1.json/in-the-way", "")
-    expect run_command("apply s").exit_code == 1
-    scenarios.main_host().run_function(() => io.remove_tree("s/records/claims/C-1.json"))
+    scene.interrupt_commit()
     write_file(leftover, "1")
     expect output_of("export s") == after and scenarios.read_file(leftover) is none
   })
