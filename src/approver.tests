@@ -1,9 +1,9 @@
 // Approvals, through the real main.
-import sim
 import server/scenarios {
   CommandResult, becomes_true, check_all_or_nothing, check_concurrent, power_loss, read_file,
   run_command, start_command, wait, write_file,
 }
+import ./races { each_pause, race }
 import ./scene {
   apply, expect_refusal, last_may, output_of, positions_in, reasons, record, ship, with_limit,
   with_old_standby, with_standby,
@@ -149,12 +149,11 @@ test "an approval isn't lost, and doesn't bring back a limit, when another comma
 
 test "an approval that races a commit and a prune approves just what's left" {
   run_as_written()  // Other tests damage the inputs of these commands.
-  operation = each(1..=60)
+  pause = each_pause(60)
   with_deletions_held(() => {
     _ = output_of("limit s --deletes 1")
-    (printed, positions) = sim.pause_at_file_operation(
-      operation,
-      1s,
+    (printed, positions) = race(
+      pause,
       () => output_of("approve s claims-2"),
       _ => {
         positions = positions_in(run_command("apply s"))
@@ -163,7 +162,6 @@ test "an approval that races a commit and a prune approves just what's left" {
       },
     )
 
-    if operation == 60 { expect positions is none }  // So no operation was left out.
     deletes = if positions == "policies-0 claims-1 payments-0" { 2 } else { 3 }
     expect printed == "approved through claims-2, deletes {deletes}\n"
     expect apply() == "policies-0 claims-3 payments-0"
@@ -172,13 +170,12 @@ test "an approval that races a commit and a prune approves just what's left" {
 
 test "deletions that a commit has read never arrive on the approval of others" {
   run_as_written()  // Other tests damage the inputs of these commands.
-  operation = each(1..=200)
+  pause = each_pause(200)
   with_limit(0, () => {
     ship("claims-1", put: `"C-1":1,"C-2":2`)
     ship("claims-2", delete: `"C-1"`)
-    (_, approval) = sim.pause_at_file_operation(
-      operation,
-      1s,
+    (_, approval) = race(
+      pause,
       () => positions_in(run_command("apply s")),
       _ => {
         ship("claims-2", delete: `"C-2"`)
@@ -186,7 +183,6 @@ test "deletions that a commit has read never arrive on the approval of others" {
       },
     )
 
-    if operation == 200 { expect approval is none }  // So no operation was left out.
     _ = apply(exit_code: if approval is none { 4 } else { 0 })
     expect record("claims/C-1") == "1\n"
       and (record("claims/C-2") is none) == (approval is not none)

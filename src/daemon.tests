@@ -1,11 +1,11 @@
 import io
-import sim
 import time
 import unix
 import server/scenarios {
   becomes_true, consistently, move_clock, read_file, remove_file, set_disk_fault, start_command,
   wait, write_file,
 }
+import ./races { Pause, race }
 import ./scene { output_of, record, ship, with_commit_waiting, with_standby }
 
 with scenarios
@@ -162,10 +162,10 @@ test "it logs a damaged file once, and ends at a damaged state" {
 test "a signal in the middle of a commit leaves nothing to recover" {
   (command, signal) =
     each(("run s", unix.SignalKind.term), ("apply s", :term), ("run s", :hup), ("apply s", :int))
-  operation = each(1..=120)
+  pause = Pause { operation: each(1..=120) }
   with_commit_waiting(() => {
     process = start_command(command)
-    _ = sim.pause_at_file_operation(operation, 1s, () => wait(2s), _ => process.signal(signal))
+    _ = race(pause, () => wait(2s), _ => process.signal(signal))
     process.signal(signal)
     _ = process.wait_for_exit(5s)
     expect not output_of("status s").contains("still to be finished")

@@ -1,10 +1,10 @@
 // Stopping a deletion by naming its record, through the real main.
 import io
-import sim
 import server/scenarios {
   CommandResult, check_all_or_nothing, check_concurrent, main_host, power_loss, read_file,
   run_command, write_file,
 }
+import ./races { Pause, each_pause, race }
 import ./scene {
   apply, expect_refusal, last_may, output_of, record, refusal, ship, too_late, with_limit,
   with_old_standby, with_standby,
@@ -178,10 +178,9 @@ test "no order is lost when another comes at once" {
 
 // Runs other commands just before one of a stop's file operations. Returns the stop's result, and
 // whether they came before it had saved anything.
-fn race(options: Str, operation: Int, others: [Str]) -> (CommandResult, Bool) {
-  (result, came_first) = sim.pause_at_file_operation(
-    operation,
-    1s,
+fn race_stop(options: Str, pause: Pause, others: [Str]) -> (CommandResult, Bool) {
+  (result, came_first) = race(
+    pause,
     () => run_command("stop s {options}"),
     _ => {
       printed = others.map(command => output_of(command)).join("")
@@ -189,7 +188,6 @@ fn race(options: Str, operation: Int, others: [Str]) -> (CommandResult, Bool) {
     },
   )
 
-  if operation == 60 { expect came_first is none }  // So no operation was left out.
   (result, came_first == true)
 }
 
@@ -199,19 +197,19 @@ const opens_change = 5
 
 test "a search that races a commit is either obeyed or refused" {
   run_as_written()  // Other tests damage the inputs of these commands.
-  operation = each(1..=60)
+  pause = each_pause(60)
   is_pruned = each(false, true)
   with_deletions_waiting(() => {
     ship("payments-1", at: "08:30", delete: `"Y-1"`)
     others: List<Str> = if is_pruned { ["apply s", "prune s"] } else { ["apply s"] }
     (result, was_passed) =
-      race("--deleting payments/Y-1 --deleting policies/P-1", operation, others)
+      race_stop("--deleting payments/Y-1 --deleting policies/P-1", pause, others)
     if was_passed {
       expect not output_of("status s").contains("stop")
-      if operation == opens_state {
+      if pause.operation == opens_state {
         expect result == refusal("no waiting change deletes policies/P-1")
       } else {
-        has_gap = is_pruned and operation <= opens_change
+        has_gap = is_pruned and pause.operation <= opens_change
         expect result == too_late(if has_gap { "policies-3" } else { "policies-4" })
       }
     } else {
@@ -223,13 +221,13 @@ test "a search that races a commit is either obeyed or refused" {
 
 test "a search isn't upset when earlier changes are applied, unless they go before it reads them" {
   run_as_written()  // Other tests damage the inputs of these commands.
-  operation = each(1..=60)
+  pause = each_pause(60)
   is_pruned = each(false, true)
   with_deletions_waiting(() => {
     ship("policies-4", at: "08:30", delete: `"P-1"`)
     others: List<Str> = if is_pruned { ["apply s", "prune s"] } else { ["apply s"] }
-    (result, _) = race("--deleting policies/P-1", operation, others)
-    if is_pruned and opens_state < operation <= opens_change {
+    (result, _) = race_stop("--deleting policies/P-1", pause, others)
+    if is_pruned and opens_state < pause.operation <= opens_change {
       expect result == too_late("policies-3") and not output_of("status s").contains("stop")
     } else {
       expect result.exit_code == 0 and result.stdout.ends_with("\nstop before policies-4\n")
@@ -239,7 +237,7 @@ test "a search isn't upset when earlier changes are applied, unless they go befo
 
 test "a deletion that's applied and pruned under the search makes it too late" {
   run_as_written()  // Other tests damage the inputs of these commands.
-  operation = each(1..=60)
+  pause = each_pause(60)
   later = each(none, some(`"P-1"`), some(`"P-2"`))
   with_standby(() => {
     ship("policies-1", put: `"P-1":1`)
@@ -247,10 +245,10 @@ test "a deletion that's applied and pruned under the search makes it too late" {
     ship("policies-2", delete: `"P-1"`)
     if later is some(delete) { ship("policies-3", at: "23:00", delete: delete) }
 
-    (result, _) = race("--deleting policies/P-1", operation, ["apply s", "prune s"])
+    (result, _) = race_stop("--deleting policies/P-1", pause, ["apply s", "prune s"])
     if record("policies/P-1") is not none {
       expect result.exit_code == 0 and result.stdout.ends_with("\nstop before policies-2\n")
-    } else if operation > opens_state {
+    } else if pause.operation > opens_state {
       expect result == too_late("policies-2") and not output_of("status s").contains("stop")
     } else if later == `"P-1"` {
       expect result.exit_code == 0 and result.stdout.ends_with("\nstop before policies-3\n")
@@ -262,13 +260,12 @@ test "a deletion that's applied and pruned under the search makes it too late" {
 
 test "a gap that's filled and passed under the search makes it too late, whatever else is asked" {
   run_as_written()  // Other tests damage the inputs of these commands.
-  operation = each(opens_state + 1..=60)
+  pause = each_pause(60, first: opens_state + 1)
   other = each("", "--deleting claims/C-9")
   with_standby(() => {
     ship("policies-2", at: "23:00", delete: `"P-1"`)
-    (result, reached) = sim.pause_at_file_operation(
-      operation,
-      1s,
+    (result, reached) = race(
+      pause,
       () => run_command("stop s {other} --deleting policies/P-1"),
       _ => {
         ship("policies-1", delete: `"P-1"`)
@@ -278,7 +275,6 @@ test "a gap that's filled and passed under the search makes it too late, whateve
       },
     )
 
-    if operation == 60 { expect reached is none }  // So no operation was left out.
     if reached == "policies-1 claims-0 payments-0" {
       expect result == too_late("policies-1")
       expect not output_of("status s").contains("stop")

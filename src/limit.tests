@@ -1,9 +1,9 @@
 // The deletion limit, through the real main.
-import sim
 import server/scenarios {
   check_all_or_nothing, check_concurrent, power_loss, run_command, becomes_true, start_command,
   wait, write_file,
 }
+import ./races { each_pause, race }
 import ./scene {
   apply, output_of, reasons, record, ship, with_commit_waiting, with_limit, with_standby,
 }
@@ -116,16 +116,10 @@ test "whatever interrupts a commit, each of its deletions counts just once" {
 
 test "a limit that races a commit is obeyed, unless the positions that it prints are past it" {
   run_as_written()  // Other tests damage the inputs of these commands.
-  operation = each(1..=120)
+  pause = each_pause(120)
   with_commit_waiting(() => {
-    (_, limit) = sim.pause_at_file_operation(
-      operation,
-      1s,
-      () => run_command("apply s"),
-      _ => output_of("limit s --deletes 0"),
-    )
+    (_, limit) = race(pause, () => run_command("apply s"), _ => output_of("limit s --deletes 0"))
 
-    if operation == 120 { expect limit is none }  // So no operation was left out.
     printed = limit else return
     was_passed = printed.contains("policies-2")
     positions = apply(exit_code: if was_passed { 0 } else { 4 })

@@ -1,9 +1,9 @@
 // Promotion, through the real main.
 import io
-import sim
 import server/scenarios {
   main_host, power_loss, remove_file, run_command, start_command, wait, write_file,
 }
+import ./races { Pause, each_pause, race }
 import ./scene {
   apply, last_may, output_of, record, refusal, ship, with_commit_waiting, with_old_standby,
   with_standby,
@@ -97,11 +97,9 @@ test "whatever fails, a promotion that was reported lasts" {
 
 test "a promotion that races a commit comes wholly before it or after it" {
   (first, second) = each(("apply s", "promote s"), ("promote s", "apply s"))
-  operation = each(1..=120)
+  pause = each_pause(120)
   with_commit_waiting(() => {
-    (paused, other) =
-      sim.pause_at_file_operation(operation, 1s, () => run_command(first), _ => run_command(second))
-    if operation == 120 { expect other is none }  // So no operation was left out.
+    (paused, other) = race(pause, () => run_command(first), _ => run_command(second))
     promoted = if first == "promote s" { paused } else { other else run_command("promote s") }
     expect promoted.exit_code == 0 and output_of("promote s") == promoted.stdout
     expect_whole(promote())
@@ -109,18 +107,13 @@ test "a promotion that races a commit comes wholly before it or after it" {
 }
 
 test "a state file that's swapped during a promotion doesn't make it panic" {
-  operation = each(1..=40)
+  pause = each_pause(40, longest: 1m)
   swapped = `{"delay":0,"applied":{"policies":1},"stops":[],`
     + `"unfinished":[{"stream":"policies","key":"P-9","value":"9"}]}`
   with_commit_waiting(() => {
-    (result, swap) = sim.pause_at_file_operation(
-      operation,
-      1m,
-      () => run_command("promote s"),
-      _ => write_file("s/state.json", swapped),
-    )
+    (result, _) =
+      race(pause, () => run_command("promote s"), _ => write_file("s/state.json", swapped))
 
-    if operation == 40 { expect swap is none }  // So no operation was left out.
     expect result.exit_code == 0 or result.stderr.contains("is damaged")
   })
 }
@@ -192,9 +185,8 @@ test "records that go while promotion is reading the inbox are noticed too" {
   run_as_written()  // Other tests damage the inputs of these commands.
   with_standby(() => {
     for number in 1..=50 { ship("claims-{number}") }
-    (result, _) = sim.pause_at_file_operation(
-      50,
-      1s,
+    (result, _) = race(
+      Pause { operation: 50 },
       () => run_command("promote s"),
       _ => lose_records("claims", leaves_file: false),
     )
@@ -253,15 +245,18 @@ test "whenever a reader stalls, promotion only waits while there's a commit to f
 
   // Behind a reader, the first 400 operations or so just try the lock again and again.
   skipped = if is_locked_first { 380 } else { 0 }
+
+  // A promotion that has to wait for the reader has no last operation.
+  is_past_end = operation == 120 and not (is_unfinished_first and is_locked_first)
+  pause = Pause { operation: skipped + operation, longest: 2s, is_past_end }
   with_commit_waiting(() => {
     if is_unfinished_first { scene.interrupt_commit() }
     process = start_command("promote s")
 
     // In the middle of the promotion, any reader lets go, another command has a turn, and then a
     // new reader stalls.
-    var lock = sim.pause_at_file_operation(
-      skipped + operation,
-      2s,
+    var lock = race(
+      pause,
       () => {
         if is_locked_first { scene.behind_reader(() => wait(500ms)) }
         wait(2s)  // The pause would end with this function.
@@ -278,9 +273,7 @@ test "whenever a reader stalls, promotion only waits while there's a commit to f
       },
     ).1
 
-    // So no operation was left out, though one that has to wait for the reader has no last one.
-    if operation == 1 { expect lock is not none }
-    if operation == 120 and not (is_unfinished_first and is_locked_first) { expect lock is none }
+    if operation == 1 { expect lock is not none }  // So not too many were skipped.
     if process.wait_for_exit(1s) is none {
       status = output_of("status s")
       expect status.starts_with("standby") and status.contains("still to be finished")

@@ -1,8 +1,8 @@
 // Stop orders, through the real main.
-import sim
 import server/scenarios {
   check_all_or_nothing, check_concurrent, power_loss, run_command, write_file,
 }
+import ./races { each_pause, race }
 import ./scene { apply, output_of, record, ship, too_late, with_commit_waiting, with_standby }
 
 with scenarios
@@ -112,16 +112,11 @@ test "whatever fails, an order that was accepted lasts" {
 }
 
 test "an order that races a commit is either obeyed or refused" {
-  operation = each(1..=120)
+  pause = each_pause(120, longest: 1m)
   with_commit_waiting(() => {
-    (_, stop) = sim.pause_at_file_operation(
-      operation,
-      1m,
-      () => run_command("apply s"),
-      _ => run_command("stop s --before policies-2"),
-    )
+    (_, stop) =
+      race(pause, () => run_command("apply s"), _ => run_command("stop s --before policies-2"))
 
-    if operation == 120 { expect stop is none }  // So no operation was left out.
     if stop?.exit_code == 0 {
       expect apply() == "policies-1 claims-0 payments-0" and record("policies/P-2") is not none
     } else {
@@ -133,11 +128,9 @@ test "an order that races a commit is either obeyed or refused" {
 test "one command's orders are saved together or not at all, when they race a commit" {
   stop = "stop s --before payments-1 --before policies-2 --before payments-9"
   (first, second) = each((stop, "apply s"), ("apply s", stop))
-  operation = each(1..=120)
+  pause = each_pause(120)
   with_commit_waiting(() => {
-    (paused, other) =
-      sim.pause_at_file_operation(operation, 1s, () => run_command(first), _ => run_command(second))
-    if operation == 120 { expect other is none }  // So no operation was left out.
+    (paused, other) = race(pause, () => run_command(first), _ => run_command(second))
     result = if first == stop { paused } else { other else run_command(stop) }
 
     ship("payments-1")
@@ -238,7 +231,7 @@ test "a change that's held while it's replaced or removed is never applied as it
   order = each("", "--before policies-2", "--at 2027-03-01T07:30:00Z")
   is_held_first = each(false, true)
   is_replaced = each(false, true)
-  operation = each(1..=120)
+  pause = each_pause(120)
   with_standby(() => {
     ship("policies-1", put: `"P-1":1`)
     _ = apply()
@@ -246,9 +239,8 @@ test "a change that's held while it's replaced or removed is never applied as it
     ship("claims-1", put: `"C-1":1`)  // Only a stop with no option holds this.
     if is_held_first { _ = output_of("stop s {order}") }
 
-    (applier, was_in_time) = sim.pause_at_file_operation(
-      operation,
-      1s,
+    (applier, was_in_time) = race(
+      pause,
       () => run_command("apply s"),
       _ => {
         if not is_held_first {
@@ -266,7 +258,6 @@ test "a change that's held while it's replaced or removed is never applied as it
       },
     )
 
-    if operation == 120 { expect was_in_time is none }  // So no operation was left out.
     expect applier.exit_code == 0
     if was_in_time == true {
       expect apply() == "policies-{if is_replaced { 2 } else { 1 }} claims-1 payments-0"

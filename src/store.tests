@@ -2,6 +2,7 @@ import sim
 import server/scenarios {
   check_all_or_nothing, check_concurrent, power_loss, run_command, write_file,
 }
+import ./races { each_pause, race }
 import ./scene {
   apply, on_empty_machine, output_of, record, ship, with_commit_waiting, with_standby,
 }
@@ -111,11 +112,10 @@ test "a commit that can't be finished holds back later ones until it can" {
 
 test "a slow commit never writes over a later one" {
   run_as_written()  // Other tests damage the inputs of these commands.
-  operation = each(1..=120)
+  pause = each_pause(120)
   with_commit_waiting(() => {
-    (slow, later) = sim.pause_at_file_operation(
-      operation,
-      1s,
+    (slow, later) = race(
+      pause,
       () => run_command("apply s"),
       _ => {
         ship("policies-3", put: `"P-1":"later","P-2":"later"`)
@@ -124,7 +124,6 @@ test "a slow commit never writes over a later one" {
       },
     )
 
-    if operation == 120 { expect later is none }  // So no operation was left out.
     expect slow.exit_code == 0
     if later is some(result) {
       expect result.exit_code == 0
@@ -141,15 +140,9 @@ test "an export or a second applier never sees half of a commit" {
 }
 
 test "recovery leaves no temporary file among the records" {
-  operation = each(1..=120)
+  pause = each_pause(120)
   with_commit_waiting(() => {
-    (_, killed) = sim.pause_at_file_operation(
-      operation,
-      1s,
-      () => run_command("apply s"),
-      caller => sim.kill(caller),
-    )
-    if operation == 120 { expect killed is none }  // So no operation was left out.
+    (_, killed) = race(pause, () => run_command("apply s"), caller => sim.kill(caller))
     _ = apply()
     names = scenarios.main_host().run_function(() => {
       io.list_names("s/records/policies") + io.list_names("s/records/claims")
