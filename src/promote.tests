@@ -5,8 +5,8 @@ import server/scenarios {
 }
 import ./races { Pause, each_pause, race }
 import ./scene {
-  apply, last_may, output_of, record, refusal, ship, with_commit_waiting, with_old_standby,
-  with_standby,
+  apply, expect_refusal, last_may, output_of, record, refusal, ship, with_commit_waiting,
+  with_old_standby, with_saved_standby, with_standby,
 }
 
 with scenarios
@@ -68,6 +68,25 @@ test "neither a restart, a late file nor a command gets past a promotion" {
       == refusal("this copy has been promoted, and is no longer a standby")
     expect output_of("promote s") == first and record("payments/Y-1") is none
     expect output_of("status s").ends_with("puts 1, deletes 0, shut out by the promotion\n")
+  })
+}
+
+test "a promotion that an earlier release saved is printed as it was, and still holds" {
+  listed = "policies-2: made 2026-05-04T09:10:00.000Z, puts 0, deletes 1, "
+    + "not due until 2026-05-04T10:40:00.000Z"
+  rest =
+    `"promotion":{"at":"2026-05-04T10:35:00.000Z","unapplied":["` + listed + `"]},"unfinished":[]`
+  with_saved_standby(90m, rest, () => {
+    ship("policies-2", at: "09:10", on: last_may, delete: `"P-1"`)
+    ship("claims-2", at: "09:03", on: last_may, put: `"C-2": {"cents": 200}`)
+    expect output_of("promote s") == """
+      main, promoted at 2026-05-04T10:35:00.000Z
+      applied policies-1 claims-1 payments-1
+      {listed}
+
+      """
+
+    expect_refusal("apply s --delay 0s", "this copy has been promoted, and is no longer a standby")
   })
 }
 

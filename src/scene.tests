@@ -98,14 +98,16 @@ pub fn interrupt_commit() {
   while_commit_is_stuck(() => {})
 }
 
-// Each stream has one change applied, and one record. The state is written out as a release from
-// before the deletion limit saved it, so these tests also show that such a state still opens.
-pub fn with_old_standby(scene: fn()) {
+// Each stream has one change applied, and one record. `rest` has the state's other fields. It's
+// written out by hand, so these tests also show that what earlier releases saved still opens.
+pub fn with_saved_standby(delay: Duration, rest: Str, scene: fn()) {
   on_empty_machine(() => {
     write_file(
       "s/state.json",
-      `{"delay":3600000,"applied":{"policies":1,"claims":1,"payments":1},`
-        + `"newest":"2026-05-04T09:02:00.000Z","stops":[],"resumes":0,"unfinished":[]}`,
+      "\{\"delay\":{delay.ms()},"
+        + `"applied":{"policies":1,"claims":1,"payments":1},`
+        + `"newest":"2026-05-04T09:02:00.000Z","stops":[],"resumes":0,`
+        + "{rest}}",
     )
     write_file("s/records/policies/P-1.json", `{"holder":"Ada"}`)
     write_file("s/records/claims/C-1.json", `{"cents":100}`)
@@ -113,6 +115,9 @@ pub fn with_old_standby(scene: fn()) {
     scene()
   })
 }
+
+// That standby has nothing else in its state, as one from before the deletion limit.
+pub fn with_old_standby(scene: fn()) { with_saved_standby(1h, `"unfinished":[]`, scene) }
 
 // A reader has the lock on records/ until `meanwhile` is done, as a stalled export would.
 pub fn behind_reader<R>(meanwhile: fn() -> R) -> R {

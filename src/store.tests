@@ -4,7 +4,8 @@ import server/scenarios {
 }
 import ./races { each_pause, race }
 import ./scene {
-  apply, on_empty_machine, output_of, record, ship, with_commit_waiting, with_standby,
+  apply, last_may, on_empty_machine, output_of, record, ship, with_commit_waiting,
+  with_saved_standby, with_standby,
 }
 
 with scenarios
@@ -192,5 +193,67 @@ test "a command that has waited 5 s for the lock says so once, and goes on waiti
 
     expect process.wait_for_exit(1s) == 0 and process.stdout() == output_of(command)
     expect process.stderr() == "waiting for the lock on s/records, which an export may have\n"
+  })
+}
+
+test "a saved commit outlasts a stop, a lifted limit and a resume, and is finished before the next" {
+  rest = `"limit":{"allowance":0,"recent":[],"approved":{}},"unfinished":[`
+    + `{"stream":"claims","key":"C-1","value":"{\"cents\":100}"},`
+    + `{"stream":"claims","key":"C-2","value":"{\"cents\":200}"}]`
+  with_saved_standby(90m, rest, () => {
+    ship("policies-5", at: "09:30", on: last_may, put: `"P-5": {"holder": "Bo"}`)
+    ship("claims-2", at: "09:10", on: last_may, needs: `"payments": 2`, put: `"C-1": {"cents": 0}`)
+    ship("payments-2", at: "09:10", on: last_may, needs: `"claims": 2`, delete: `"Y-1"`)
+    ship("claims-03", at: "09:20", on: last_may, delete: `"C-1"`)
+    write_file("s/inbox/.claims-3.json", `{"stream": "cla`)
+    status = run_command("status s")
+    expect status.exit_code == 4 and status.stdout == """
+      standby, 5400s behind
+      applied policies-1 claims-1 payments-1
+      deletion limit 0 an hour
+      the last commit is still to be finished in the record files
+      policies-2 to policies-4: missing
+      policies-5: made 2026-05-04T09:30:00.000Z, puts 1, deletes 0, behind policies-2
+      claims-2: made 2026-05-04T09:10:00.000Z, puts 1, deletes 0, needs payments-2
+      payments-2: made 2026-05-04T09:10:00.000Z, puts 0, deletes 1, over the deletion limit
+      claims-03.json: not a change file's name
+
+      """
+
+    expect output_of("stop s") == """
+      standby, 5400s behind
+      applied policies-1 claims-1 payments-1
+      deletion limit 0 an hour
+      stop before policies-2
+      stop before claims-2
+      stop before payments-2
+
+      """
+
+    expect output_of("limit s --off") == """
+      standby, 5400s behind
+      applied policies-1 claims-1 payments-1
+      stop before policies-2
+      stop before claims-2
+      stop before payments-2
+
+      """
+
+    expect output_of("resume s") == ""
+    expect output_of("apply s") == """
+      applied policies-1 claims-2 payments-2
+      policies: waiting for policies-2, which is missing
+      claims: waiting for claims-3, which is missing
+      payments: waiting for payments-3, which is missing
+
+      """
+
+    expect output_of("export s") == """
+      \{"applied":\{"policies":1,"claims":2,"payments":2}}
+      \{"stream":"policies","key":"P-1","value":\{"holder":"Ada"}}
+      \{"stream":"claims","key":"C-1","value":\{"cents":0}}
+      \{"stream":"claims","key":"C-2","value":\{"cents":200}}
+
+      """
   })
 }
