@@ -3,31 +3,21 @@
 
 The backlog has 50,000 changes, or as many as the first argument says.
 """
-import json
 import os
-import subprocess
 import sys
-import time
 
-PROGRAM = os.environ["PROGRAM"]
+from helpers import busy_daemon, run, ship
+
 COUNT = int(sys.argv[1]) if len(sys.argv) > 1 else 50_000
 
-subprocess.run([PROGRAM, "init", "s"], check=True)
+run("init", "s")
 for number in range(1, COUNT + 1):
-    change = {"stream": "claims", "number": number, "time": "2020-01-01T00:00:00Z", "needs": {}, "put": {number: 1}}
-    with open(f"s/inbox/claims-{number}.json", "w") as file:
-        json.dump(change, file)
+    ship("claims", number, put={number: 1})
 
-with subprocess.Popen(["timeout", "120", PROGRAM, "run", "s"], stderr=subprocess.DEVNULL) as daemon:
-    try:
-        while not os.path.exists("s/records/claims/1.json"):
-            assert daemon.poll() is None
-            time.sleep(0.01)
-        printed = subprocess.check_output([PROGRAM, "promote", "s"], text=True, timeout=120)
-        records = set(os.listdir("s/records/claims"))
-        assert daemon.wait() == 0
-    finally:
-        daemon.terminate()
+with busy_daemon("claims/1") as daemon:
+    printed = run("promote", "s")
+    records = set(os.listdir("s/records/claims"))
+    assert daemon.wait() == 0
 
 _, positions, *unapplied = printed.splitlines()
 reached = int(positions.split()[2].removeprefix("claims-"))

@@ -5,16 +5,14 @@ With the argument "full" they have the sizes in README.md. Otherwise they're sma
 """
 import collections
 import itertools
-import json
 import os
 import shutil
 import subprocess
 import sys
-import time
 
-PROGRAM = os.environ["PROGRAM"]
+from helpers import PROGRAM, STREAMS, run, ship
+
 IS_FULL = sys.argv[1:] == ["full"]
-STREAMS = ["policies", "claims", "payments"]
 
 Result = collections.namedtuple("Result", "lines megabytes seconds")
 
@@ -35,7 +33,7 @@ def finish(process, code=0):
     return result
 
 
-def run(*arguments, code=0):
+def measure(*arguments, code=0):
     return finish(start(*arguments), code)
 
 
@@ -51,12 +49,6 @@ def rewind():
     run("init", "s")
 
 
-def ship(stream, number, year=2020, needs={}, **writes):
-    change = {"stream": stream, "number": number, "time": f"{year}-01-01T00:00:00Z", "needs": needs, **writes}
-    with open(f"s/inbox/{stream}-{number}.json", "w") as file:
-        file.write(json.dumps(change))
-
-
 def check_held_backlog():
     """A backlog that waits for one mistake takes little memory, even if its last change is needed."""
     count = 3000 if IS_FULL else 300
@@ -67,7 +59,7 @@ def check_held_backlog():
     ship("payments", 1, needs={"policies": count}, put={"Y-1": 1})
 
     for why in ["missing", "held by a stop order"]:
-        result = run("apply", "s")
+        result = measure("apply", "s")
         assert result.lines == ["applied policies-0 claims-0 payments-0"] + [
             f"{stream}: waiting for claims-1, which is {why}" for stream in STREAMS
         ]
@@ -94,7 +86,7 @@ def check_every_held_backlog():
         ship(needy, 1, needs={long: count})
 
         def check(line, code=0):
-            result = run("apply", "s", code=code)
+            result = measure("apply", "s", code=code)
             assert any(line in printed for printed in result.lines) and result.megabytes < count / 2, result
 
         waiting = f"{needy}: waiting for {held}-1, which is"
@@ -119,11 +111,11 @@ def check_large_held_change():
     new_standby()
     keys = [f"P-{key}" for key in range(50 * count)]
     ship("policies", 1, year=2999, delete=keys)
-    apart = run("apply", "s").seconds
+    apart = measure("apply", "s").seconds
     os.remove("s/inbox/policies-1.json")
     for number in range(1, count + 1):
         ship("payments", number, put={f"Y-{number % 100}": number})
-    apart += run("apply", "s").seconds
+    apart += measure("apply", "s").seconds
 
     for year, command, code, why in [
         (2020, ["stop", "s", "--before", "policies-1"], 0, "held by a stop order"),
@@ -133,7 +125,7 @@ def check_large_held_change():
         rewind()
         ship("policies", 1, year, delete=keys)
         run(*command)
-        result = run("apply", "s", code=code)
+        result = measure("apply", "s", code=code)
         assert result.lines[:2] == [
             f"applied policies-0 claims-0 payments-{count}",
             f"policies: waiting for policies-1, which is {why}",
@@ -147,12 +139,12 @@ def check_approved_deletions():
     new_standby()
     for number in range(1, count + 1):
         ship("policies", number, delete=[f"P-{number}"])
-    unlimited = run("apply", "s")
+    unlimited = measure("apply", "s")
 
     rewind()
     run("limit", "s", "--deletes", "100")
     run("approve", "s", f"policies-{count}")
-    approved = run("apply", "s")
+    approved = measure("apply", "s")
     assert approved.lines == unlimited.lines and approved.lines[0].startswith(f"applied policies-{count} ")
     assert approved.seconds <= 5 * unlimited.seconds, (approved.seconds, unlimited.seconds)
 

@@ -3,31 +3,17 @@
 
 The backlog has 20,000 changes, or as many as the first argument says.
 """
-import json
 import os
-import subprocess
 import sys
-import time
 
-PROGRAM = os.environ["PROGRAM"]
+from helpers import busy_daemon, run, ship
+
 COUNT = int(sys.argv[1]) if len(sys.argv) > 1 else 20_000
 
 
-def run(*arguments):
-    return subprocess.check_output([PROGRAM, *arguments], text=True, timeout=120)
-
-
 def stop(records):
-    began = time.monotonic()
     printed = run("stop", "s", *(f"--deleting={record}" for record in records))
-    print(f"finding {len(records)} took {time.monotonic() - began:.2f} s")
     return [line.removeprefix("stop before ") for line in printed.splitlines()[2:]]
-
-
-def ship(stream, number, year=2020, **writes):
-    change = {"stream": stream, "number": number, "time": f"{year}-01-01T00:00:00Z", "needs": {}, **writes}
-    with open(f"s/inbox/{stream}-{number}.json", "w") as file:
-        json.dump(change, file)
 
 
 def files():
@@ -56,11 +42,5 @@ run("resume", "s")
 assert stop([f"policies/P-{10 * COUNT - 1}"]) == ["policies-1"]
 assert files() == before
 
-with subprocess.Popen(["timeout", "120", PROGRAM, "run", "s"], stderr=subprocess.DEVNULL) as daemon:
-    try:
-        while not os.path.exists("s/records/claims/C-1.json"):
-            assert daemon.poll() is None
-            time.sleep(0.01)
-        assert stop(["claims/C-0"]) == ["policies-1", f"claims-{COUNT + 1}"]
-    finally:
-        daemon.terminate()
+with busy_daemon("claims/C-1"):
+    assert stop(["claims/C-0"]) == ["policies-1", f"claims-{COUNT + 1}"]

@@ -2,27 +2,11 @@
 # Gives the built program, $PROGRAM, change files at and over the limit of 256 MiB. It runs in an
 # empty folder.
 set -eu
+. "$(dirname "$0")/helpers.sh"
 
 limit=268435456
 damaged="damaged (it's larger than 256 MiB)"
-
-# ship STREAM NEEDS [SIZE] puts a stream's first change in the inbox, padded with spaces to SIZE.
-ship() {
-  printf '{"stream":"%s","number":1,"time":"2020-01-01T00:00:00Z","needs":{%s},"put":{"K":1}}' \
-    "$1" "$2" > s/inbox/.part
-  head -c $((${3:-200} - $(wc -c < s/inbox/.part))) /dev/zero | tr '\0' ' ' >> s/inbox/.part
-  mv s/inbox/.part "s/inbox/$1-1.json"
-}
-
-fail() { echo "$1"; exit 1; }
-
-eventually() {
-  for _ in $(seq 300); do
-    if "$@"; then return; fi
-    sleep 0.1
-  done
-  fail "never true: $*"
-}
+put='"needs":{},"put":{"K":1}'
 
 # expect_exit CODE COMMAND leaves the command's output in the file out.
 expect_exit() {
@@ -37,9 +21,9 @@ expect_line() { grep -qxF -- "$1" out || fail "expected '$1', but got: $(cat out
 new_standby() {
   rm -rf s
   "$PROGRAM" init s
-  ship policies ''
+  ship policies 1 $long_ago "$put"
   truncate -s "$1" s/inbox/claims-1.json
-  ship payments '"claims":1'
+  ship payments 1 $long_ago '"needs":{"claims":1},"put":{"K":1}'
 }
 
 for size in 1T 4G $((limit + 1)); do
@@ -56,7 +40,7 @@ done
 
 # One byte decides, even if the change is sound.
 new_standby 0
-ship claims '' $((limit + 1))
+ship claims 1 $long_ago "$put" $((limit + 1))
 expect_exit 3 apply
 expect_line "claims: waiting for claims-1, which is $damaged"
 truncate -s $limit s/inbox/claims-1.json
@@ -74,14 +58,12 @@ expect_line 'removed 3 files'
 # The daemon names the file once in several rounds, and goes on when it's replaced.
 new_standby 1T
 rm s/inbox/policies-1.json
-timeout 120 "$PROGRAM" run s 2> log &
-daemon=$!
-trap 'kill $daemon 2> /dev/null || true' EXIT
-eventually grep -qF "$damaged" log
-ship policies ''
-eventually grep -q 'applied policies-1 claims-0 payments-0' log
-ship claims ''
-eventually grep -q 'applied policies-1 claims-1 payments-1' log
+start_daemon
+eventually 30 grep -qF "$damaged" log
+ship policies 1 $long_ago "$put"
+eventually 30 grep -q 'applied policies-1 claims-0 payments-0' log
+ship claims 1 $long_ago "$put"
+eventually 30 grep -q 'applied policies-1 claims-1 payments-1' log
 expect_exit 0 promote
 wait $daemon
 [ "$(grep -cF "claims: waiting for claims-1, which is $damaged" log)" = 1 ] || fail "$(cat log)"

@@ -11,14 +11,10 @@ import subprocess
 import sys
 import time
 
-PROGRAM = os.environ["PROGRAM"]
-STREAMS = ["policies", "claims", "payments"]
+from helpers import PROGRAM, STREAMS, run, ship
+
 COUNT = int(sys.argv[1]) if len(sys.argv) > 1 else 30_000
 rng = random.Random(1)
-
-
-def run(*arguments):
-    return subprocess.run([PROGRAM, *arguments], check=True, stdout=subprocess.PIPE).stdout.decode()
 
 
 def make_history():
@@ -31,9 +27,7 @@ def make_history():
             number, key = needs[stream], f"K-{rng.randrange(500)}"
             edit = {"delete": [key]} if rng.random() < 0.2 else {"put": {key: number}}
             others = {other: needs[other] for other in STREAMS if other != stream}
-            history[stream].append(
-                {"stream": stream, "number": number, "time": "2020-01-01T00:00:00Z", "needs": others, **edit}
-            )
+            history[stream].append({"number": number, "needs": others, **edit})
     return history
 
 
@@ -56,8 +50,7 @@ history = make_history()
 run("init", "s")
 for stream in STREAMS:
     for change in history[stream]:
-        with open(f"s/inbox/{stream}-{change['number']}.json", "w") as file:
-            json.dump(change, file)
+        ship(stream, **change)
 
 end = {stream: len(history[stream]) for stream in STREAMS}
 assert run("status", "s").count(", ready\n") == sum(end.values())

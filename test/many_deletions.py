@@ -3,30 +3,13 @@
 
 The burst has 20,000 changes, or as many as the first argument says.
 """
-import json
 import os
-import subprocess
 import sys
-import time
 
-PROGRAM = os.environ["PROGRAM"]
+from helpers import run, ship
+
 COUNT = int(sys.argv[1]) if len(sys.argv) > 1 else 20_000
 LIMIT = COUNT // 2
-
-
-def run(*arguments, code=0):
-    began = time.monotonic()
-    result = subprocess.run([PROGRAM, *arguments], stdout=subprocess.PIPE, text=True)
-    print(*arguments, f"took {time.monotonic() - began:.2f} s")
-    assert result.returncode == code, result
-    return result.stdout
-
-
-def ship(stream, number, **writes):
-    change = {"stream": stream, "number": number, "time": "2020-01-01T00:00:00Z", "needs": {}, **writes}
-    with open(f"s/inbox/{stream}-{number}.json", "w") as file:
-        json.dump(change, file)
-
 
 run("init", "s")
 run("limit", "s", "--deletes", str(LIMIT))

@@ -2,14 +2,10 @@
 # Gives the built program, $PROGRAM, nearly as many stop orders as fit in Linux's usual 2 MiB of
 # arguments. It runs in an empty folder.
 set -eu
-
-fail() { echo "$1"; exit 1; }
+. "$(dirname "$0")/helpers.sh"
 
 "$PROGRAM" init s
-for number in 1 2; do
-  printf '{"stream":"claims","number":%s,"time":"2020-01-01T00:00:00Z","needs":{}}' $number \
-    > s/inbox/claims-$number.json
-done
+for number in 1 2; do ship claims $number $long_ago '"needs":{}'; done
 
 # The first order is the only one that holds a change in the inbox.
 "$PROGRAM" stop s $(seq -f '--before=claims-%.0f' 2 60001) > out

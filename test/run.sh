@@ -1,37 +1,21 @@
 #!/bin/sh
 # Tries the built program, $PROGRAM, with real signals, locks and inotify. It runs in an empty folder.
 set -eu
+. "$(dirname "$0")/helpers.sh"
 
-# ship STREAM NUMBER TIME REST
-ship() {
-  printf '{"stream":"%s","number":%s,"time":"%s",%s}' "$1" "$2" "$3" "$4" > s/inbox/.part
-  mv s/inbox/.part "s/inbox/$1-$2.json"
-}
-
-fail() { echo "$1"; exit 1; }
-
-# Waits for less time than the daemon does before it looks again unprompted.
-eventually() {
-  for _ in $(seq 80); do
-    if "$@"; then return; fi
-    sleep 0.1
-  done
-  fail "never true: $*"
-}
+# This many seconds is less than the daemon waits before it looks again unprompted.
+soon=8
 
 expect_text() { grep -qF -- "$2" "$1" || fail "expected '$2' in $1, but got: $(cat "$1")"; }
 
-old=2020-01-01T00:00:00Z
 "$PROGRAM" init s --delay 2s
-timeout 120 "$PROGRAM" run s 2> log &
-daemon=$!
-trap 'kill $daemon 2> /dev/null || true' EXIT
+start_daemon
 
 # A change waits for the one that it needs, which waits out the delay.
 made=$(date +%s)
-ship claims 1 $old '"needs":{"policies":1},"put":{"C-1":null}'
+ship claims 1 $long_ago '"needs":{"policies":1},"put":{"C-1":null}'
 ship policies 1 "$(date -u -d "@$made" +%FT%TZ)" '"needs":{},"put":{"P-1":{"holder": "Ada"}}'
-eventually test -e s/records/claims/C-1.json
+eventually $soon test -e s/records/claims/C-1.json
 [ "$(date +%s)" -ge $((made + 2)) ] || fail "applied too early"
 "$PROGRAM" export s > out
 expect_text out '{"stream":"policies","key":"P-1","value":{"holder":"Ada"}}'
@@ -40,19 +24,19 @@ expect_text out '{"stream":"claims","key":"C-1","value":null}'
 # A reader that holds the records keeps a commit out, but not a stop order, which then wins.
 exec 9< s/records
 flock --shared 9
-ship policies 2 $old '"needs":{},"delete":["P-1"]'
-ship claims 2 $old '"needs":{},"put":{"C-2":2}'
+ship policies 2 $long_ago '"needs":{},"delete":["P-1"]'
+ship claims 2 $long_ago '"needs":{},"put":{"C-2":2}'
 sleep 1
 timeout 8 "$PROGRAM" stop s --before policies-2 > out
 expect_text out 'applied policies-1 claims-1 payments-0'
 exec 9<&-
-eventually test -e s/records/claims/C-2.json
+eventually $soon test -e s/records/claims/C-2.json
 
 # Neither a pipe nor a link in the inbox is read.
 mkfifo s/inbox/payments-1.json
 ln -s ../state.json s/inbox/claims-3.json
-eventually grep -q 'payments-1, which is damaged' log
-eventually grep -q 'claims-3, which is damaged' log
+eventually $soon grep -q 'payments-1, which is damaged' log
+eventually $soon grep -q 'claims-3, which is damaged' log
 
 "$PROGRAM" promote s > out
 expect_text out 'applied policies-1 claims-2 payments-0'

@@ -5,12 +5,9 @@ import json
 import os
 import subprocess
 
-PROGRAM = os.environ["PROGRAM"]
+from helpers import PROGRAM, run, ship
+
 RECORDS = {f"P-{number}": "x" * 10_000 for number in range(200)}
-
-
-def run(*arguments):
-    return subprocess.run([PROGRAM, *arguments], check=True, stdout=subprocess.PIPE, text=True, timeout=30).stdout
 
 
 @contextlib.contextmanager
@@ -22,21 +19,15 @@ def started(*arguments):
             process.kill()
 
 
-def ship(folder, number, **writes):
-    change = {"stream": "policies", "number": number, "time": "2020-01-01T00:00:00Z", "needs": {}, **writes}
-    with open(f"{folder}/inbox/policies-{number}.json", "w") as file:
-        json.dump(change, file)
-
-
-run("init", "s")
-ship("s", 1, put=RECORDS)
-run("apply", "s")
-ship("s", 2, delete=list(RECORDS))
+run("init", "s", timeout=30)
+ship("policies", 1, put=RECORDS)
+run("apply", "s", timeout=30)
+ship("policies", 2, delete=list(RECORDS))
 
 with started("export", "s") as export:
     assert json.loads(export.stdout.readline()) == {"applied": {"policies": 1, "claims": 0, "payments": 0}}
     with started("apply", "s") as apply, started("run", "s") as daemon:
-        assert run("promote", "s").splitlines()[1:] == [
+        assert run("promote", "s", timeout=30).splitlines()[1:] == [
             "applied policies-1 claims-0 payments-0",
             "policies-2: made 2020-01-01T00:00:00.000Z, puts 0, deletes 200, ready",
         ]
