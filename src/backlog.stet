@@ -1,13 +1,10 @@
 // Accounts for every change that a standby hasn't applied.
 import ./changes { Summaries, Summary }
+import ./inbox { is_found }
+import ./outline { Outline }
 import ./planner
 import ./state { Obstacle, State }
 import ./streams { ChangeId, Number, Point, Stream }
-
-pub type Found = whole(Summary) | damaged(why: Text)
-
-// What the inbox holds. `strays` are the files whose names aren't those of changes.
-pub data Survey { found: Map<ChangeId, Found> = Map(), strays: List<Text> = [] }
 
 pub type Reason = ready | obstacle(Obstacle) | needs(ChangeId) | behind(ChangeId)
 
@@ -27,43 +24,47 @@ spec fn has_gap_at(list: [Entry], id: ChangeId) -> Bool {
   }
 }
 
-spec fn is_needed(id: ChangeId, found: Map<ChangeId, Found>) -> Bool {
-  any _, file in found { file is :whole(summary) and summary.needs.includes(id) }
+spec fn is_needed(id: ChangeId, seen: Outline) -> Bool {
+  any _, glance in seen { glance is :whole(summary, _) and summary.needs.includes(id) }
 }
 
 // A change that's neither applied nor found, though one that was found needs it or comes after it.
-spec fn is_missing(id: ChangeId, found: Map<ChangeId, Found>, applied: Point) -> Bool {
+spec fn is_missing(id: ChangeId, seen: Outline, applied: Point) -> Bool {
   not applied.includes(id)
-    and not found.has(id)
-    and (is_needed(id, found)
-      or any later, _ in found { later.stream == id.stream and later.number > id.number })
+    and not is_found(id, seen)
+    and (is_needed(id, seen) or any later, _ in seen {
+      is_found(later, seen) and later.stream == id.stream and later.number > id.number
+    })
 }
 
 // Lists the unapplied changes in each stream's order, including those that are only known to exist
 // because another comes after them or needs them.
-pub fn entries(found: Map<ChangeId, Found>, current: State, cutoff: Moment) -> List<Entry> {
-  claim every id, _ in found {
-    current.applied.includes(id) or any entry in result { entry.id == id }
+pub fn entries(seen: Outline, current: State, cutoff: Moment) -> List<Entry> {
+  claim every id, _ in seen {
+    if is_found(id, seen) and not current.applied.includes(id) {
+      any entry in result { entry.id == id }
+    }
   }
 
   claim every entry in result { not current.applied.includes(entry.id) }
 
   // The gaps are just the changes that are known to exist, but haven't been applied or found.
   claim every id: ChangeId {
-    has_gap_at(result, id) == is_missing(id, found, current.applied)
+    has_gap_at(result, id) == is_missing(id, seen, current.applied)
   }
 
-  over = current.over_limit(summaries_of(found))
-  reach = furthest(found, current, cutoff, over)
-  var all = gaps(found, current.applied)
-  for id, file in found {
+  over = current.over_limit(summaries_of(seen))
+  reach = furthest(seen, current, cutoff, over)
+  var all = gaps(seen, current.applied)
+  for id, glance in seen {
     if current.applied.includes(id) { continue }
-    verdict: Verdict = match file {
-      :whole(summary) => {
+    verdict: Verdict = match glance {
+      :whole(summary, _) => {
         obstacle = current.obstacle(id, summary.made, cutoff, over.has(id))
         :waiting(summary, reason(id, summary, reach, obstacle), current.is_approved(id, summary))
       }
       :damaged(why) => :damaged(why)
+      :missing => continue
     }
 
     all.push(Entry { id, verdict })
@@ -74,24 +75,19 @@ pub fn entries(found: Map<ChangeId, Found>, current: State, cutoff: Moment) -> L
 }
 
 // Leaves out the changes with no deletions, which make no difference to the limit.
-fn summaries_of(found: Map<ChangeId, Found>) -> Summaries {
+fn summaries_of(seen: Outline) -> Summaries {
   var summaries = Summaries()
-  for id, file in found {
-    if file is :whole(summary) and summary.deletes > 0 { summaries[id] = summary }
+  for id, glance in seen {
+    if glance is :whole(summary, _) and summary.deletes > 0 { summaries[id] = summary }
   }
 
   summaries
 }
 
-fn furthest(
-  found: Map<ChangeId, Found>,
-  current: State,
-  cutoff: Moment,
-  over: Set<ChangeId>,
-) -> Point {
+fn furthest(seen: Outline, current: State, cutoff: Moment, over: Set<ChangeId>) -> Point {
   var usable = Map<ChangeId, Point>()
-  for id, file in found {
-    if file is :whole(summary)
+  for id, glance in seen {
+    if glance is :whole(summary, _)
         and current.obstacle(id, summary.made, cutoff, over.has(id)) is none {
       usable[id] = summary.needs
     }
@@ -117,45 +113,45 @@ fn reason(id: ChangeId, summary: Summary, reach: Point, obstacle: Obstacle?) -> 
   :behind(reach.next_in(id.stream))
 }
 
-fn gaps(found: Map<ChangeId, Found>, applied: Point) -> List<Entry> {
+fn gaps(seen: Outline, applied: Point) -> List<Entry> {
   claim every entry in result { not applied.includes(entry.id) }
   claim every id: ChangeId {
-    if is_missing(id, found, applied) { has_gap_at(result, id) }
+    if is_missing(id, seen, applied) { has_gap_at(result, id) }
   }
 
   claim every id: ChangeId {
-    if has_gap_at(result, id) { is_missing(id, found, applied) }
+    if has_gap_at(result, id) { is_missing(id, seen, applied) }
   }
 
-  var all = List<Entry>(), seen = applied
-  ids = found.keys().sorted_by(id => id.number)
+  var all = List<Entry>(), passed = applied
+  ids = seen.keys().filter(id => seen[id] is not :missing).sorted_by(id => id.number)
   for at, id in ids {
-    invariant seen.covers(applied)
-    invariant every done in 0..at { seen.includes(ids[done]) }
+    invariant passed.covers(applied)
+    invariant every done in 0..at { passed.includes(ids[done]) }
     invariant every other: ChangeId {
-      if seen.includes(other) and not applied.includes(other) {
-        found.has(other) or has_gap_at(all, other)
+      if passed.includes(other) and not applied.includes(other) {
+        is_found(other, seen) or has_gap_at(all, other)
       }
     }
 
-    if seen.includes(id) { continue }
-    next = seen.next_in(id.stream)
+    if passed.includes(id) { continue }
+    next = passed.next_in(id.stream)
     if next != id { all.push(Entry { id: next, verdict: :gap(id.number - 1) }) }
-    seen = seen.moved_to(id)
+    passed = passed.moved_to(id)
   }
 
-  needed = all_needs(found)
+  needed = all_needs(seen)
   for at, stream in Stream.all {
     invariant every other: ChangeId {
-      if (seen.includes(other) or (needed.includes(other) and Int(other.stream) < at))
+      if (passed.includes(other) or (needed.includes(other) and Int(other.stream) < at))
           and not applied.includes(other) {
-        found.has(other) or has_gap_at(all, other)
+        is_found(other, seen) or has_gap_at(all, other)
       }
     }
 
     last = needed.at(stream)
-    if last > seen.at(stream) {
-      all.push(Entry { id: seen.next_in(stream), verdict: :gap(last) })
+    if last > passed.at(stream) {
+      all.push(Entry { id: passed.next_in(stream), verdict: :gap(last) })
     }
   }
 
@@ -163,12 +159,12 @@ fn gaps(found: Map<ChangeId, Found>, applied: Point) -> List<Entry> {
 }
 
 // Returns the nearest point that includes all that these changes need.
-fn all_needs(found: Map<ChangeId, Found>) -> Point {
-  claim every id: ChangeId { result.includes(id) == is_needed(id, found) }
+fn all_needs(seen: Outline) -> Point {
+  claim every id: ChangeId { result.includes(id) == is_needed(id, seen) }
 
   var needed = Point {}
-  for _, file in found {
-    if file is :whole(summary) { needed = needed.joined(summary.needs) }
+  for _, glance in seen {
+    if glance is :whole(summary, _) { needed = needed.joined(summary.needs) }
   }
 
   needed

@@ -1,6 +1,5 @@
 // The folder where change files land. Others fill it, so no link in it is followed.
 import io
-import ./backlog { Survey }
 import ./changes { Change, Summary }
 import ./streams { ChangeId, Point }
 
@@ -9,6 +8,26 @@ const max_file_mebibytes = 256
 pub type Inbox { folder: io.Folder }
 
 pub type Reading = whole(Change, size: Size) | missing | damaged(why: Text)
+
+// A reading without its records.
+pub type Glance = whole(Summary, size: Size) | missing | damaged(why: Text)
+
+pub fn Glance.of(reading: Reading) -> Glance {
+  match reading {
+    :whole(change, size) => :whole(Summary.of(change), size)
+    :missing => :missing
+    :damaged(why) => :damaged(why)
+  }
+}
+
+// The change's file was there, whole or damaged.
+pub spec fn is_found(id: ChangeId, seen: Map<ChangeId, Glance>) -> Bool {
+  seen.get(id) is some(glance) and glance is not :missing
+}
+
+// What the inbox holds. A file that went between the listing and its reading is seen as missing.
+// `strays` are the files whose names aren't those of changes.
+pub data Survey { seen: Map<ChangeId, Glance> = Map(), strays: List<Text> = [] }
 
 pub fn Inbox.open(path: Path) -> Inbox { Inbox { folder: io.Folder.open_to_read(path) } }
 
@@ -58,7 +77,7 @@ pub fn Inbox.survey(self, applied: Point) -> Survey {
     any io.Folder.list_names(_, _) returned names {
       every name in names {
         if changes.id_of_file(name) is some(id) and not applied.includes(id) {
-          result.found.has(id) or Inbox.read(_, id) returned :missing
+          is_found(id, result.seen) or Inbox.read(_, id) returned :missing
         }
       }
     }
@@ -69,7 +88,7 @@ pub fn Inbox.survey(self, applied: Point) -> Survey {
   for at, name in names {
     invariant every done in names[..at] {
       if changes.id_of_file(done) is some(id) and not applied.includes(id) {
-        survey.found.has(id) or Inbox.read(_, id) returned :missing
+        is_found(id, survey.seen) or Inbox.read(_, id) returned :missing
       }
     }
 
@@ -78,12 +97,7 @@ pub fn Inbox.survey(self, applied: Point) -> Survey {
       continue
     }
 
-    if applied.includes(id) { continue }
-    match @read(id) {
-      :whole(change, _) => survey.found[id] = :whole(Summary.of(change))
-      :damaged(why) => survey.found[id] = :damaged(why)
-      :missing => {}  // It has been removed since the listing.
-    }
+    if not applied.includes(id) { survey.seen[id] = Glance.of(@read(id)) }
   }
 
   survey

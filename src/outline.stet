@@ -1,21 +1,10 @@
 // Judges how far a standby can go, by what its next files say apart from their records.
 import ./changes { Summaries, Summary }
-import ./inbox { Reading }
+import ./inbox { Glance }
 import ./limit { later_changes_make_no_difference }
 import ./planner
 import ./state { Arrived, Obstacle, State }
 import ./streams { ChangeId, Point, Stream }
-
-// A reading without its records.
-pub type Glance = whole(Summary, size: Size) | missing | damaged(why: Text)
-
-pub fn Glance.of(reading: Reading) -> Glance {
-  match reading {
-    :whole(change, size) => :whole(Summary.of(change), size)
-    :missing => :missing
-    :damaged(why) => :damaged(why)
-  }
-}
 
 pub type Outline = Map<ChangeId, Glance>
 

@@ -13,8 +13,8 @@ import file_changes
 import io
 import json
 import tasks
-import ./backlog { Survey }
 import ./changes { Key, Summaries, Write }
+import ./inbox { Survey }
 import ./limit { Allowance }
 import ./state { Arrived, Promotion, State, StopOrder }
 import ./streams { ChangeId, Point, Stream }

@@ -1,8 +1,8 @@
 // Reads just enough of the inbox for the next commit. It asks for files by number and never lists
 // the folder, so neither a long backlog nor a pile of applied files slows it down.
 import ./changes { Change, Summary }
-import ./inbox { Inbox }
-import ./outline { Glance, Hold, Outline, is_ruled_out, summary_in }
+import ./inbox { Glance, Inbox }
+import ./outline { Hold, Outline, is_ruled_out, summary_in }
 import ./state { Arrived, State }
 import ./streams { ChangeId, Point }
 

@@ -1,7 +1,8 @@
 // The lines that tell an operator why changes are waiting.
 import printf
-import ./backlog { Entry, Reason, Survey }
+import ./backlog { Entry, Reason }
 import ./changes { RecordId }
+import ./inbox { Survey }
 import ./outline { Hold }
 import ./state { Obstacle, State }
 import ./streams { ChangeId }
@@ -28,11 +29,11 @@ pub data Listing { lines: List<Text>, has_over_limit: Bool }
 
 // Returns a line for each unapplied change, each gap and each stray file.
 pub fn unapplied(survey: Survey, current: State, now: Moment) -> Listing {
-  claim every listed in backlog.entries(survey.found, current, now - current.delay) {
+  claim every listed in backlog.entries(survey.seen, current, now - current.delay) {
     result.lines.has(entry(listed, current.delay))
   }
 
-  entries = backlog.entries(survey.found, current, now - current.delay)
+  entries = backlog.entries(survey.seen, current, now - current.delay)
   lines = entries.map(listed => entry(listed, current.delay))
     + survey.strays.map(name => "{printf.replace_control_chars(name)}: not a change file's name")
   Listing {
