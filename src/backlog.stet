@@ -1,5 +1,5 @@
 // Accounts for every change that a standby hasn't applied.
-import ./changes { Summaries, Summary }
+import ./changes { Summary }
 import ./inbox { is_found }
 import ./outline { Outline }
 import ./planner
@@ -53,8 +53,8 @@ pub fn entries(seen: Outline, current: State, cutoff: Moment) -> List<Entry> {
     has_gap_at(result, id) == is_missing(id, seen, current.applied)
   }
 
-  over = current.over_limit(summaries_of(seen))
-  reach = furthest(seen, current, cutoff, over)
+  over = current.over_limit(current.deletions_in(seen))
+  reach = planner.furthest(current.applied, current.usable(seen, cutoff, over))
   var all = gaps(seen, current.applied)
   for id, glance in seen {
     if current.applied.includes(id) { continue }
@@ -72,28 +72,6 @@ pub fn entries(seen: Outline, current: State, cutoff: Moment) -> List<Entry> {
 
   all.sort_by(entry => (Int(entry.id.stream), entry.id.number))
   all
-}
-
-// Leaves out the changes with no deletions, which make no difference to the limit.
-fn summaries_of(seen: Outline) -> Summaries {
-  var summaries = Summaries()
-  for id, glance in seen {
-    if glance is :whole(summary, _) and summary.deletes > 0 { summaries[id] = summary }
-  }
-
-  summaries
-}
-
-fn furthest(seen: Outline, current: State, cutoff: Moment, over: Set<ChangeId>) -> Point {
-  var usable = Map<ChangeId, Point>()
-  for id, glance in seen {
-    if glance is :whole(summary, _)
-        and current.obstacle(id, summary.made, cutoff, over.has(id)) is none {
-      usable[id] = summary.needs
-    }
-  }
-
-  planner.furthest(current.applied, usable)
 }
 
 // `reach` is how far the standby could go now.

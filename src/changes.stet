@@ -72,6 +72,26 @@ fn digest_of(change: Change) -> Digest {
 
 pub type Summaries = Map<ChangeId, Summary>
 
+// What's known of a change's file. A commit has the whole change, and all else has just a glance at
+// it, but the same code judges both. Each member returns none if the file wasn't whole.
+pub trait Sighting {
+  header(self) -> Header?
+  summary(self) -> Summary?
+}
+
+// Unlike a summary, this takes no pass over the records.
+pub data Header { made: Moment, needs: Point }
+
+pub Change is Sighting {
+  fn header(self) -> Header? { Header { made: @made, needs: @needs } }
+
+  fn summary(self) -> Summary? {
+    claim result == Summary.of(self)
+
+    Summary.of(self)
+  }
+}
+
 pub data Damaged { why: Text }
 
 data ChangeFile {

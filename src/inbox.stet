@@ -1,6 +1,6 @@
 // The folder where change files land. Others fill it, so no link in it is followed.
 import io
-import ./changes { Change, Summary }
+import ./changes { Change, Header, Sighting, Summary }
 import ./streams { ChangeId, Point }
 
 const max_file_mebibytes = 256
@@ -17,6 +17,19 @@ pub fn Glance.of(reading: Reading) -> Glance {
     :whole(change, size) => :whole(Summary.of(change), size)
     :missing => :missing
     :damaged(why) => :damaged(why)
+  }
+}
+
+pub Glance is Sighting {
+  fn header(self) -> Header? {
+    :whole(summary, _) = self else return none
+    Header { made: summary.made, needs: summary.needs }
+  }
+
+  fn summary(self) -> Summary? {
+    claim if self is :whole(summary, _) { result == summary } else { result is none }
+
+    if self is :whole(summary, _) { summary } else { none }
   }
 }
 

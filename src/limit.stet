@@ -172,11 +172,17 @@ pub fn Limit.advance(edit self, from: Point, to: Point, found: Summaries) {
   @approved.retain((id, _) => not to.includes(id))
 }
 
-// Both have the same changes after `from` and up to `to`.
+// Both have the same changes with deletions, after `from` and up to `to`.
 pub spec fn agree_between(from: Point, to: Point, found: Summaries, all: Summaries) -> Bool {
   every id: ChangeId {
-    if to.includes(id) and not from.includes(id) { found.get(id) == all.get(id) }
+    if to.includes(id) and not from.includes(id) {
+      with_deletions(id, found) == with_deletions(id, all)
+    }
   }
+}
+
+spec fn with_deletions(id: ChangeId, found: Summaries) -> Summary? {
+  if found.get(id) is some(change) and change.deletes > 0 { change } else { none }
 }
 
 proof fn commit_makes_no_difference(

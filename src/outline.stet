@@ -1,5 +1,5 @@
 // Judges how far a standby can go, by what its next files say apart from their records.
-import ./changes { Summaries, Summary }
+import ./changes { Summary }
 import ./inbox { Glance }
 import ./limit { later_changes_make_no_difference }
 import ./planner
@@ -25,8 +25,8 @@ pub fn judge(seen: Outline, current: State, cutoff: Moment) -> Judgment {
     not current.applied.covers(to) and is_reachable(to, seen, current, cutoff)
   }
 
-  over = current.over_limit(summaries_of(seen, current))
-  usable = usable_in(seen, current, cutoff, over)
+  over = current.over_limit(current.deletions_in(seen))
+  usable = current.usable(seen, cutoff, over)
   var holds = List<Hold>(), unread = List<ChangeId>()
   for at, stream in Stream.all {
     invariant if unread.is_empty() {
@@ -56,47 +56,6 @@ pub fn judge(seen: Outline, current: State, cutoff: Moment) -> Judgment {
   if unread.is_empty() { :held(holds) } else { :unread(unread) }
 }
 
-// Returns the changes that may be applied, once those that they need are.
-fn usable_in(seen: Outline, current: State, cutoff: Moment, over: Set<ChangeId>) -> planner.Usable {
-  claim every id: ChangeId {
-    result.get(id)
-      == if summary_in(seen, id) is some(summary)
-          and current.allows(id, summary.made, cutoff)
-          and not over.has(id) {
-            summary.needs
-          } else {
-            none
-          }
-  }
-
-  var usable = planner.Usable()
-  for id, glance in seen {
-    if glance is :whole(summary, _)
-        and current.obstacle(id, summary.made, cutoff, over.has(id)) is none {
-      usable[id] = summary.needs
-    }
-  }
-
-  usable
-}
-
-// Returns what the limit needs to know of these files, which is nothing if there's no limit.
-fn summaries_of(seen: Outline, current: State) -> Summaries {
-  claim if current.limit is not none {
-    every id: ChangeId { result.get(id) == summary_in(seen, id) }
-  }
-
-  var summaries = Summaries()
-  if current.limit is none { return summaries }
-  for id, glance in seen {
-    invariant summaries.size + _rest.size() <= seen.size
-
-    if glance is :whole(summary, _) { summaries[id] = summary }
-  }
-
-  summaries
-}
-
 pub spec fn summary_in(seen: Outline, id: ChangeId) -> Summary? {
   if seen.get(id) is some(:whole(summary, _)) { summary } else { none }
 }
@@ -112,7 +71,7 @@ spec fn fits(id: ChangeId, to: Point, seen: Outline, current: State, cutoff: Mom
 pub spec fn is_reachable(to: Point, seen: Outline, current: State, cutoff: Moment) -> Bool {
   every id: ChangeId {
     if to.includes(id) and not current.applied.includes(id) {
-      fits(id, to, seen, current, cutoff) and not current.is_over(id, summaries_of(seen, current))
+      fits(id, to, seen, current, cutoff) and not current.is_over(id, current.deletions_in(seen))
     }
   }
 }
@@ -129,7 +88,7 @@ pub spec fn is_ruled_out(to: Point, seen: Outline, current: State, cutoff: Momen
 
 // The change is over the limit, by the files of all those before it.
 spec fn passes_limit(id: ChangeId, seen: Outline, current: State) -> Bool {
-  current.is_over(id, summaries_of(seen, current)) and every earlier: ChangeId {
+  current.is_over(id, current.deletions_in(seen)) and every earlier: ChangeId {
     if earlier.stream == id.stream and earlier.number < id.number {
       current.applied.includes(earlier) or summary_in(seen, earlier) is not none
     }
@@ -158,8 +117,8 @@ pub proof fn changes_reach(
       limit,
       current.applied,
       to.joined(current.applied),
-      summaries_of(seen, current),
-      current.summaries_of(arrived),
+      current.deletions_in(seen),
+      current.deletions_in(arrived),
     )
   }
 }

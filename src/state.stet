@@ -2,7 +2,7 @@
 // can't disagree after a crash.
 import json { Json }
 import time
-import ./changes { Change, Summaries, Summary, Write }
+import ./changes { Change, Sighting, Summaries, Summary, Write }
 import ./limit { Allowance, Limit, agree_between }
 import ./planner
 import ./streams { ChangeId, Point, Position, Stream }
@@ -144,41 +144,58 @@ pub fn State.is_approved(self, id: ChangeId, change: Summary) -> Bool {
   @limit is some(limit) and limit.is_approved(id, change)
 }
 
-// Returns what the limit needs to know of these changes, which is nothing if there's no limit.
-pub fn State.summaries_of(self, arrived: Arrived) -> Summaries {
+// Returns what the limit needs to know of these files. That's the changes that have deletions, or
+// nothing if there's no limit.
+pub fn State.deletions_in<F: Sighting>(self, files: Map<ChangeId, F>) -> Summaries {
   claim if @limit is not none {
     every id: ChangeId {
-      result.get(id) == if arrived.get(id) is some(change) { Summary.of(change) } else { none }
+      result.get(id)
+        == if files.get(id) is some(file)
+            and file.summary() is some(summary)
+            and summary.deletes > 0 {
+              summary
+            } else {
+              none
+            }
     }
   }
 
-  var summaries = Summaries()
-  if @limit is none { return summaries }
-  for id, change in arrived {
-    invariant summaries.size + _rest.size() <= arrived.size
+  var deletions = Summaries()
+  if @limit is none { return deletions }
+  for id, file in files {
+    invariant deletions.size + _rest.size() <= files.size
 
-    summaries[id] = Summary.of(change)
+    if file.summary() is some(summary) and summary.deletes > 0 { deletions[id] = summary }
   }
 
-  summaries
+  deletions
 }
 
-// Returns the changes that may be applied, once those that they need are.
-pub fn State.usable(self, arrived: Arrived, cutoff: Moment, over: Set<ChangeId>) -> planner.Usable {
+// Returns the changes that may be applied, once those that they need are. The list that `status`
+// prints, the search for a commit and the commit itself all ask this, so they judge alike.
+pub fn State.usable<F: Sighting>(
+  self,
+  files: Map<ChangeId, F>,
+  cutoff: Moment,
+  over: Set<ChangeId>,
+) -> planner.Usable {
   claim every id: ChangeId {
     result.get(id)
-      == if arrived.get(id) is some(change)
-          and @allows(id, change.made, cutoff)
+      == if files.get(id) is some(file)
+          and file.header() is some(header)
+          and @allows(id, header.made, cutoff)
           and not over.has(id) {
-            change.needs
+            header.needs
           } else {
             none
           }
   }
 
-  var usable = Map<ChangeId, Point>()
-  for id, change in arrived {
-    if @obstacle(id, change.made, cutoff, over.has(id)) is none { usable[id] = change.needs }
+  var usable = planner.Usable()
+  for id, file in files {
+    if file.header() is some(header) and @obstacle(id, header.made, cutoff, over.has(id)) is none {
+      usable[id] = header.needs
+    }
   }
 
   usable
@@ -191,7 +208,7 @@ pub spec fn State.may_reach(self, to: Point, arrived: Arrived, cutoff: Moment) -
     if to.includes(id) and not @applied.includes(id) {
       arrived.get(id) is some(change)
         and @allows(id, change.made, cutoff)
-        and not @is_over(id, @summaries_of(arrived))
+        and not @is_over(id, @deletions_in(arrived))
         and to.covers(change.needs)
     }
   }
@@ -229,7 +246,7 @@ pub fn State.advance(edit self, arrived: Arrived, cutoff: Moment) {
   // Where this commit ends makes no difference to which later changes are over the limit, whatever
   // files they come in.
   claim every all: Summaries, id: ChangeId {
-    if agree_between(old @applied, @applied, (old self).summaries_of(arrived), all)
+    if agree_between(old @applied, @applied, (old self).deletions_in(arrived), all)
         and not @applied.includes(id) {
       @is_over(id, all) == (old self).is_over(id, all)
     }
@@ -255,8 +272,8 @@ pub fn State.advance(edit self, arrived: Arrived, cutoff: Moment) {
     @applied.includes(id) and not (old @applied).includes(id) and @newest == change.made
   }
 
-  summaries = @summaries_of(arrived)
-  target = planner.furthest(@applied, @usable(arrived, cutoff, @over_limit(summaries)))
+  deletions = @deletions_in(arrived)
+  target = planner.furthest(@applied, @usable(arrived, cutoff, @over_limit(deletions)))
 
   // A stream only moves to a change that's allowed, so after a promotion none moves.
   prove every stream: Stream {
@@ -271,7 +288,7 @@ pub fn State.advance(edit self, arrived: Arrived, cutoff: Moment) {
     @unfinished.append(writes_between(stream, @applied.at(stream), target.at(stream), arrived))
   }
 
-  if edit @limit is some(limit) { limit.advance(@applied, target, summaries) }
+  if edit @limit is some(limit) { limit.advance(@applied, target, deletions) }
   @applied = target
 }
 
