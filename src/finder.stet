@@ -7,32 +7,45 @@ import ./inbox { Inbox }
 import ./state { Refusal, State }
 import ./store { Store }
 import ./streams { ChangeId, Point, Stream }
+import ./wording
 
-// `deletion` is the first change that was seen to delete a record. `threat` is the first that may
-// delete it, which is an earlier one if that couldn't be read.
-pub data Finding { threat: ChangeId, deletion: ChangeId? }
+// `deletion` is the first change that was seen to delete a record. `gap` is the first change before
+// it that couldn't be read, which may delete the record too.
+pub data Threat { deletion: ChangeId, gap: ChangeId? }
 
-// Returns a finding for each record, in order, and fails unless each has a deletion. It takes no
-// lock, so the standby may pass a threat meanwhile.
-pub fn first_deletions(standby: Store, records: [RecordId]) -> List<Finding> {
+// Returns the first change that may delete the record.
+pub fn Threat.first(self) -> ChangeId { @gap else @deletion }
+
+// What the search learned about a record. If it saw no deletion, then either the stream has a gap,
+// or all of it was read and `next` has yet to land.
+type Finding = threat(Threat) | only_gap(ChangeId) | end_of_stream(next: ChangeId)
+
+// Returns the first change that the search didn't read, unless it saw a deletion before that.
+fn Finding.first_unread(self) -> ChangeId? {
+  match self {
+    :threat(threat) => threat.gap
+    :only_gap(id) | :end_of_stream(id) => id
+  }
+}
+
+// Returns the threat to each record, in order, and fails if one has none. It takes no lock, so the
+// standby may pass a threat meanwhile.
+pub fn threats_to(standby: Store, records: [RecordId]) -> List<Threat> {
   claim never uses files except [files.read]
   claim never uses io.lock
 
-  // Each record gets a waiting change of its stream that deletes it, and no earlier one does. Its
-  // threat is that change, or else a gap.
+  // Each record gets a waiting change of its stream that deletes it, and no earlier one does.
   claim if succeeds {
     result.size == records.size
       and last Inbox.unapplied returned waiting
-      and every at, record in records {
-        result[at].deletion is not none and is_right(result[at], record, waiting)
-      }
+      and every at, record in records { names_first_deletion(result[at], record, waiting) }
   }
 
   // An order before the threat leaves the record safe.
   claim if succeeds { Store.load.calls.size == 1 }
   claim if succeeds {
     last Store.load returned began
-      and every at, record in records { is_safe_before(result[at].threat, record, began.applied) }
+      and every at, record in records { is_safe_before(result[at].first(), record, began.applied) }
   }
 
   // A promotion or a failed read apart, it only gives up if no waiting change deletes one of the
@@ -59,7 +72,7 @@ pub fn first_deletions(standby: Store, records: [RecordId]) -> List<Finding> {
   var found = Map<RecordId, Finding>()
   for stream in Stream.all {
     invariant every record, finding in found {
-      is_right(finding, record, waiting) and is_safe_before(finding.threat, record, current.applied)
+      fits_the_files(finding, record, current.applied, waiting)
     }
 
     keys = records.filter(record => record.stream == stream).map(record => record.key)
@@ -68,27 +81,29 @@ pub fn first_deletions(standby: Store, records: [RecordId]) -> List<Finding> {
     }
   }
 
-  spared = records.first_where(record => found[record].deletion is none)
-    else return records.map(record => found[record])
-
-  // A record may have been lost to a gap meanwhile, and that's the more urgent news.
-  applied = standby.load().applied
+  var threats = List<Threat>()
   for record in records {
-    Finding { threat, deletion } = found[record]
-    if deletion != threat and applied.includes(threat) { fail Refusal.too_late(:before(threat)) }
+    match found[record] {
+      :threat(threat) => threats.push(threat)
+      :only_gap(gap) => refuse(standby, records, found, wording.no_deletion(record, gap))
+      :end_of_stream(_) => refuse(standby, records, found, wording.no_deletion(record, none))
+    }
   }
 
-  fail no_deletion(spared, found[spared].threat, waiting)
+  threats
 }
 
-// `unread` is only a gap if the inbox had it or a later change. Otherwise the stream ends there.
-fn no_deletion(record: RecordId, unread: ChangeId, waiting: [ChangeId]) -> error.Error {
-  var message = "no waiting change deletes {record}"
-  if waiting.any(id => id.stream == unread.stream and id.number >= unread.number) {
-    message.add(", but {unread} is missing or damaged")
+// Fails with the message, unless the standby has passed a change that the search didn't read. A
+// record may have been lost to that change, which is the more urgent news.
+fn refuse(standby: Store, records: [RecordId], found: Map<RecordId, Finding>, message: Str) {
+  applied = standby.load().applied
+  for record in records {
+    if found[record].first_unread() is some(unread) and applied.includes(unread) {
+      fail Refusal.too_late(:before(unread))
+    }
   }
 
-  error.other(system.unquoted_line(message))
+  fail error.other(system.unquoted_line(message))
 }
 
 // Returns a finding for each of a stream's keys. A deletion may be coming due, so it reads no
@@ -107,8 +122,7 @@ fn search(
   proved require every id in waiting { not applied.includes(id) }
   claim if succeeds {
     every key, finding in result {
-      is_right(finding, RecordId { stream, key }, waiting)
-        and is_safe_before(finding.threat, RecordId { stream, key }, applied)
+      fits_the_files(finding, RecordId { stream, key }, applied, waiting)
     }
   }
 
@@ -116,7 +130,8 @@ fn search(
     every key in old wanted { result.has(key) }
   }
 
-  var found = Map<Key, Finding>(), threat = applied.next_in(stream)
+  // `unread` is the stream's first change that hasn't been read whole, so it stays at a gap.
+  var found = Map<Key, Finding>(), unread = applied.next_in(stream)
   for at, id in waiting {
     invariant every key in wanted {
       every done in 0..at {
@@ -124,25 +139,25 @@ fn search(
       }
     }
 
-    invariant threat.stream == stream and not applied.includes(threat)
-    invariant every key in wanted { is_safe_before(threat, RecordId { stream, key }, applied) }
+    invariant unread.stream == stream and not applied.includes(unread)
+    invariant every key in wanted { is_safe_before(unread, RecordId { stream, key }, applied) }
     invariant every done in 0..at {
-      if waiting[done].stream == stream and waiting[done].number >= threat.number {
-        is_gap(threat, waiting)
+      if waiting[done].stream == stream and waiting[done].number >= unread.number {
+        is_gap(unread, waiting)
       }
     }
 
     invariant every key in old wanted { wanted.has(key) or found.has(key) }
     invariant every key, finding in found {
-      is_right(finding, RecordId { stream, key }, waiting)
-        and is_safe_before(finding.threat, RecordId { stream, key }, applied)
+      fits_the_files(finding, RecordId { stream, key }, applied, waiting)
     }
 
-    if wanted.is_empty() { break }
-    if id.stream != stream or id.number < threat.number { continue }
-    prove id == threat or is_gap(threat, waiting)
+    if wanted.is_empty() { return found }
+    if id.stream != stream or id.number < unread.number { continue }
+    prove id == unread or is_gap(unread, waiting)
     :whole(change, _) = files.read(id) else continue
     deleted = deleted_by(change, wanted)
+    threat = Threat { deletion: id, gap: if id == unread { none } else { unread } }
     spec had = wanted
     spec earlier = found
     for key in deleted {
@@ -151,21 +166,22 @@ fn search(
       }
 
       invariant every other, finding in found {
-        finding == earlier.get(other)
-          or (deleted.has(other) and finding == Finding { threat, deletion: id })
+        finding == earlier.get(other) or (deleted.has(other) and finding == :threat(threat))
       }
 
-      found[key] = Finding { threat, deletion: id }
+      found[key] = :threat(threat)
       wanted.swap_remove(key)
     }
 
-    if id == threat { threat.number += 1 }
+    if id == unread { unread.number += 1 }
   }
 
+  // A change that's missing is only a gap if the inbox had it or a later one.
+  has_gap = waiting.any(id => id.stream == stream and id.number >= unread.number)
   for key in wanted {
     invariant every other in old wanted { _rest.has(other) or found.has(other) }
 
-    found[key] = Finding { threat, deletion: none }
+    found[key] = if has_gap { :only_gap(unread) } else { :end_of_stream(unread) }
   }
 
   found
@@ -195,12 +211,26 @@ pub spec fn is_safe_before(first: ChangeId, record: RecordId, applied: Point) ->
   }
 }
 
-spec fn is_right(finding: Finding, record: RecordId, waiting: [ChangeId]) -> Bool {
-  if finding.deletion is some(id) {
-    is_first(id, record, waiting) and (finding.threat == id or is_gap(finding.threat, waiting))
-  } else {
-    is_spared(record, waiting)
+// The files that were read bear the finding out, and the record is safe before the first change
+// that it names.
+spec fn fits_the_files(
+  finding: Finding,
+  record: RecordId,
+  applied: Point,
+  waiting: [ChangeId],
+) -> Bool {
+  match finding {
+    :threat(threat) => names_first_deletion(threat, record, waiting)
+      and is_safe_before(threat.first(), record, applied)
+    :only_gap(id) | :end_of_stream(id) =>
+      is_spared(record, waiting) and is_safe_before(id, record, applied)
   }
+}
+
+// The threat has the record's first deletion, and begins either there or at a gap.
+spec fn names_first_deletion(threat: Threat, record: RecordId, waiting: [ChangeId]) -> Bool {
+  is_first(threat.deletion, record, waiting)
+    and (threat.first() == threat.deletion or is_gap(threat.first(), waiting))
 }
 
 // The change's file wasn't listed, or else was missing or damaged when it was asked for.

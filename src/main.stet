@@ -211,19 +211,18 @@ fn stop(standby: Store, options: Stop) {
   claim Store.stop.calls.size <= 1
   claim before Store.stop(_, given) {
     options.deleting.is_empty()
-      or (last finder.first_deletions returned found
-        and given == found.map(finding => StopOrder.before(finding.threat)))
+      or (last finder.threats_to returned found
+        and given == found.map(threat => StopOrder.before(threat.first())))
   }
 
   if options.deleting.is_empty() { return print_state(standby.stop(options.orders())) }
 
-  findings = finder.first_deletions(standby, options.deleting)
-  print_state(standby.stop(findings.map(finding => StopOrder.before(finding.threat))))
-  for at, finding in findings {
-    if finding.deletion is some(deletion) and deletion != finding.threat {
-      Log.line(
-        system.unquoted_line(wording.stop_at_gap(options.deleting[at], finding.threat, deletion))
-      )
+  threats = finder.threats_to(standby, options.deleting)
+  print_state(standby.stop(threats.map(threat => StopOrder.before(threat.first()))))
+  for at, threat in threats {
+    if threat.gap is some(gap) {
+      warning = wording.stop_at_gap(options.deleting[at], gap, threat.deletion)
+      Log.line(system.unquoted_line(warning))
     }
   }
 }
@@ -292,10 +291,10 @@ fn perform(command: Command) -> u8 {
 
   // For `--deleting`, that's an order before each threat that the search found.
   claim if succeeds and command is :stop(_, options) and not options.deleting.is_empty() {
-    last finder.first_deletions(_, records) returned found
+    last finder.threats_to(_, records) returned found
       and records == options.deleting
       and last Store.stop returned saved
-      and every finding in found { saved.stops.has(:before(finding.threat)) }
+      and every threat in found { saved.stops.has(:before(threat.first())) }
   }
 
   // With no option, those are orders that hold every stream where it is.

@@ -24,6 +24,12 @@ pub fn stop_at_gap(record: RecordId, gap: ChangeId, deletion: ChangeId) -> Text 
     + "which is missing or damaged and may delete it too"
 }
 
+pub fn no_deletion(record: RecordId, gap: ChangeId?) -> Text {
+  var message = "no waiting change deletes {record}"
+  if gap is some(first) { message.add(", but {first} is missing or damaged") }
+  message
+}
+
 // `has_over_limit` says whether any line gives the deletion limit as its reason.
 pub data Listing { lines: List<Text>, has_over_limit: Bool }
 
