@@ -4,7 +4,7 @@ import ./changes { Change, Summary }
 import ./inbox { Glance, Inbox }
 import ./outline { Hold, Outline, is_ruled_out, summary_in }
 import ./state { Arrived, State }
-import ./streams { ChangeId, Point }
+import ./streams { ChangeId, Point, Stream }
 
 // How much of a stream to read. It ends at whichever of these is reached first.
 pub data Portion { files: Int, bytes: Int }
@@ -29,8 +29,8 @@ pub type Outlook = ready(Arrived) | held(List<Hold>)
 
 // It may take a whole backlog to learn what holds a stream, so only the changes that were read at
 // first are `kept`. Any others that a commit takes are read again.
-type Window { outline: Outline = Map(), kept: Arrived = Map() }
-  claim every id, change in @kept { summary_in(@outline, id) == Summary.of(change) }
+type Window { seen: Outline = Map(), kept: Arrived = Map() }
+  claim every id, change in @kept { summary_in(@seen, id) == Summary.of(change) }
 
 // Returns changes with which the standby can advance, or else what holds each stream.
 //
@@ -65,33 +65,55 @@ pub fn look(
     }
   }
 
-  var window = Window {}, portion = least.enlarged_for(current)
+  portion = least.enlarged_for(current)
+  loop {
+    if try_look(files, current, cutoff, edit recalled, portion) is some(outlook) { return outlook }
+
+    // A file has been replaced, so it starts again and trusts nothing that it read before.
+    recalled.clear()
+  }
+}
+
+// Returns none if a file that the answer would rest on has changed since it was first read.
+fn try_look(
+  files: Inbox,
+  current: State,
+  cutoff: Moment,
+  edit recalled: Outline,
+  first_portion: Portion,
+) -> Outlook? {
+  var window = Window {}, portion = first_portion
+  for stream in Stream.all {
+    invariant every id, change in window.kept { was_read(id, change) }
+    invariant every id, glance in window.seen { recalled.has(id) or was_seen(id, glance) }
+
+    first = current.applied.next_in(stream)
+    window.read_from(first, portion, files, recalled, current, cutoff, keeps_records: true)
+  }
+
   loop {
     invariant every id, change in window.kept { was_read(id, change) }
-    invariant every id, glance in window.outline { recalled.has(id) or was_seen(id, glance) }
+    invariant every id, glance in window.seen { recalled.has(id) or was_seen(id, glance) }
 
-    match outline.judge(window.outline, current, cutoff) {
+    match outline.judge(window.seen, current, cutoff) {
       :unread(firsts) => {
-        keeps = window.outline.is_empty()
-        for first in firsts {
-          window.read_from(first, portion, keeps, files, recalled, current, cutoff)
-        }
-
         portion = portion.doubled()
-        continue
+        for first in firsts {
+          window.read_from(first, portion, files, recalled, current, cutoff, keeps_records: false)
+        }
       }
-      :reachable(to) => if window.keep_up_to(to, files) {
-        proof outline.changes_reach(to, window.outline, window.kept, current, cutoff)
+      :reachable(to) => {
+        window.drop_records_beyond(to)
+        if not window.read_records_up_to(to, files) { return none }
+        proof outline.changes_reach(to, window.seen, window.kept, current, cutoff)
         window.note_waiting(to, edit recalled)
         return :ready(window.kept)
       }
-      :held(holds) => if window.confirm(recalled, files) { return :held(holds) }
+      :held(holds) => {
+        if not window.confirm(recalled, files) { return none }
+        return :held(holds)
+      }
     }
-
-    // A file has been replaced, so it starts again.
-    recalled.clear()
-    window = Window {}
-    portion = least.enlarged_for(current)
   }
 }
 
@@ -121,21 +143,26 @@ fn Window.read_from(
   edit self,
   first: ChangeId,
   portion: Portion,
-  keeps: Bool,
   files: Inbox,
   recalled: Outline,
   current: State,
   cutoff: Moment,
+  keeps_records: Bool,
 ) {
   claim every id, change in @kept { (old @kept).get(id) == change or was_read(id, change) }
-  claim every id, glance in @outline {
-    (old @outline).get(id) == glance or recalled.has(id) or was_seen(id, glance)
+  claim every id, glance in @seen {
+    (old @seen).get(id) == glance or recalled.has(id) or was_seen(id, glance)
   }
 
   var id = first, left = portion
-  while left.files > 0 and left.bytes > 0 and not @outline.has(id) {
-    if recalled.get(id) is some(glance) { @outline[id] = glance } else { @read(id, keeps, files) }
-    :whole(summary, size) = @outline[id] else return
+  while left.files > 0 and left.bytes > 0 and not @seen.has(id) {
+    if recalled.get(id) is some(glance) {
+      @seen[id] = glance
+    } else {
+      @read(id, files, keeps_records)
+    }
+
+    :whole(summary, size) = @seen[id] else return
     if current.obstacle(id, summary.made, cutoff, is_over: false) is not none { return }
     left.files -= 1
     left.bytes -= size
@@ -143,25 +170,27 @@ fn Window.read_from(
   }
 }
 
-fn Window.read(edit self, id: ChangeId, keeps: Bool, files: Inbox) {
-  proved require not @outline.has(id)
+fn Window.read(edit self, id: ChangeId, files: Inbox, keeps_records: Bool) {
+  proved require not @seen.has(id)
 
   reading = files.read(id)
-  @outline[id] = Glance.of(reading)
-  if keeps and take reading is :whole(change, _) { @kept[id] = change }
+  @seen[id] = Glance.of(reading)
+  if keeps_records and take reading is :whole(change, _) { @kept[id] = change }
 }
 
-// Keeps just the changes up to a point. Returns false if one no longer fits the outline.
-fn Window.keep_up_to(edit self, to: Point, files: Inbox) -> Bool {
+fn Window.drop_records_beyond(edit self, to: Point) { @kept.retain((id, _) => to.includes(id)) }
+
+// Reads again the changes up to a point that weren't kept. Returns false if one no longer fits the
+// outline.
+fn Window.read_records_up_to(edit self, to: Point, files: Inbox) -> Bool {
   claim every id, change in @kept { (old @kept).get(id) == change or was_read(id, change) }
   claim if succeeds and result {
-    every id, glance in @outline {
+    every id, glance in @seen {
       if to.includes(id) and glance is :whole(_, _) { @kept.has(id) }
     }
   }
 
-  @kept.retain((id, _) => to.includes(id))
-  for id, glance in @outline {
+  for id, glance in @seen {
     if not to.includes(id) or @kept.has(id) { continue }
     reading = files.read(id)
     if Glance.of(reading) != glance { return false }
@@ -174,10 +203,10 @@ fn Window.keep_up_to(edit self, to: Point, files: Inbox) -> Bool {
 // Returns whether the files that were only recalled still fit the outline.
 fn Window.confirm(self, recalled: Outline, files: Inbox) -> Bool {
   claim if succeeds and result {
-    every id, glance in @outline { not recalled.has(id) or was_seen(id, glance) }
+    every id, glance in @seen { not recalled.has(id) or was_seen(id, glance) }
   }
 
-  for id, glance in @outline {
+  for id, glance in @seen {
     if recalled.has(id) and Glance.of(files.read(id)) != glance { return false }
   }
 
@@ -186,7 +215,7 @@ fn Window.confirm(self, recalled: Outline, files: Inbox) -> Bool {
 
 // A missing file costs nothing to ask for again, so it's noticed as soon as it lands.
 fn Window.note_waiting(self, beyond: Point, edit recalled: Outline) {
-  for id, glance in @outline {
+  for id, glance in @seen {
     if beyond.includes(id) {
       _ = recalled.swap_remove(id)
     } else if glance is not :missing {
