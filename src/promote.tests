@@ -137,6 +137,32 @@ test "a state file that's swapped during a promotion doesn't make it panic" {
   })
 }
 
+test "a repeated promotion that finds an older state put back doesn't promote that one" {
+  with_commit_waiting(() => {
+    older = scenarios.read_file("s/state.json") else panic("init saves a state")
+    _ = output_of("promote s")
+    promoted = scenarios.read_file("s/state.json") else panic("promote saves a state")
+
+    // Before it has read the state, it's a first promotion, and after its save it's too late.
+    var refusals = 0
+    for operation in 1..=40 {
+      write_file("s/state.json", promoted)
+      (result, _) = race(
+        Pause { operation },
+        () => run_command("promote s"),
+        _ => write_file("s/state.json", older),
+      )
+
+      if result.exit_code == 0 { continue }
+      expect result == refusal(`"s/state.json" is damaged: something has taken it back`)
+      expect scenarios.read_file("s/state.json") == older
+      refusals += 1
+    }
+
+    expect refusals > 0
+  })
+}
+
 test "promotion is refused while the inbox is missing" {
   with_standby(() => {
     ship("policies-1", put: `"P-1":{"holder":"Ada"}`)

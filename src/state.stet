@@ -417,6 +417,8 @@ pub fn State.approve(edit self, last: ChangeId, found: Summaries) {
   if edit @limit is some(limit) { limit.approve(@applied, found) }
 }
 
+pub fn State.can_be_promoted(self) -> Bool { @promotion is none and @unfinished.is_empty() }
+
 // A second promotion changes nothing.
 pub fn State.promote(edit self, promotion: Promotion) {
   require @unfinished.is_empty()

@@ -240,6 +240,8 @@ pub fn Store.promote<E>(
   // The folders are checked before any recovery, and again after the survey, which can take long.
   if @load().promotion is none { @check_record_folders() }
 
+  // Without the lock, an applier may save a commit during the survey. The promotion can't be saved
+  // until that's finished, so it then goes round again.
   loop {
     invariant io.lock never called
       or (last Store.decode returned found and not found.unfinished.is_empty())
@@ -247,22 +249,38 @@ pub fn Store.promote<E>(
     // If the lock can be had, it keeps a busy applier from starting another commit.
     _lock = @lock_unless_finished()
     seen = @load()
-    surveyed: Survey? = if seen.promotion is none { survey(seen.applied) } else { none }
-    if seen.promotion is none { @check_record_folders() }
+    saved = if seen.promotion is none {
+      @try_first_promotion(seen.applied, survey(seen.applied), describe)
+    } else {
+      @repeat_promotion()
+    }
 
-    // An earlier promotion is saved again, since its run may have ended before it was durable.
-    updated = @update((edit current) => {
-      if current.promotion is not none or not current.unfinished.is_empty() { return }
-      if surveyed is some(found) and current.applied.covers(seen.applied) {
-        current.promote(describe(found, current))
-      } else {
-        fail @damaged("something has taken it back")
-      }
-    })
-
-    if updated.promotion is not none { return updated }
+    if saved.promotion is not none { return saved }
   }
 }
+
+// `survey` has the changes beyond `from`. This leaves the state as it is if another promotion has
+// come first, or there's now a commit to finish.
+fn Store.try_first_promotion(
+  self,
+  from: Point,
+  survey: Survey,
+  describe: readonly fn(Survey, State) -> Promotion,
+) -> State {
+  @check_record_folders()
+  @update((edit current) => if current.can_be_promoted() {
+    if not current.applied.covers(from) { fail @taken_back() }
+    current.promote(describe(survey, current))
+  })
+}
+
+// Saves an earlier promotion again, since its run may have ended before it was durable.
+fn Store.repeat_promotion(self) -> State {
+  @update((edit current) => if current.can_be_promoted() { fail @taken_back() })
+}
+
+// No command takes the state back, so someone has put an older file in its place.
+fn Store.taken_back(self) -> error.Error { @damaged("something has taken it back") }
 
 fn Store.check_record_folders(self) {
   for stream in Stream.all {
