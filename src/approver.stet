@@ -14,7 +14,7 @@ pub fn approve(standby: Store, last: ChangeId) -> i128 {
   // What's approved is just what was read from that stream's files, up to `last`.
   claim before Store.approve(_, through, approved) {
     through == last and every id, summary in approved {
-      id.stream == last.stream and id.number <= last.number and was_read(id, summary)
+      id.stream == last.stream and id.number <= last.number and was_summarized(id, summary)
     }
   }
 
@@ -23,8 +23,8 @@ pub fn approve(standby: Store, last: ChangeId) -> i128 {
   var current = standby.load(), found = Summaries()
   current.check_can_approve(last)
   files = Inbox.open(standby.inbox_folder())
-  for before in current.applied.at(last.stream)..last.number {
-    id = ChangeId { stream: last.stream, number: before + 1 }
+  for position in current.applied.at(last.stream)..last.number {
+    id = ChangeId { stream: last.stream, number: position + 1 }
     if current.applied.includes(id) { continue }
     obstacle: Obstacle = match files.read(id) {
       :whole(change, _) => {
@@ -54,7 +54,7 @@ pub fn approve(standby: Store, last: ChangeId) -> i128 {
   deletes
 }
 
-spec fn was_read(id: ChangeId, summary: Summary) -> Bool {
+spec fn was_summarized(id: ChangeId, summary: Summary) -> Bool {
   any Inbox.read(_, asked) returned reading {
     asked == id and reading is :whole(change, _) and summary == Summary.of(change)
   }

@@ -261,10 +261,10 @@ fn Limit.last_hour_at(
   claim is_last_hour(result, @recent_in(stream) + @counting(stream, from, to, found))
 
   var tally = @saved_tally(stream)
-  for before in from..to {
-    invariant tally.counted == @recent_in(stream) + @counting(stream, from, before, found)
+  for position in from..to {
+    invariant tally.counted == @recent_in(stream) + @counting(stream, from, position, found)
 
-    if @counted(ChangeId { stream, number: before + 1 }, found) is some(change) {
+    if @counted(ChangeId { stream, number: position + 1 }, found) is some(change) {
       tally.add(change)
     }
   }

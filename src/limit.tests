@@ -118,9 +118,9 @@ test "a limit that races a commit is obeyed, unless the positions that it prints
   run_as_written()  // Other tests damage the inputs of these commands.
   pause = each_pause(120)
   with_commit_waiting(() => {
-    (_, limit) = race(pause, () => run_command("apply s"), _ => output_of("limit s --deletes 0"))
+    (_, output) = race(pause, () => run_command("apply s"), _ => output_of("limit s --deletes 0"))
 
-    printed = limit else return
+    printed = output else return
     was_passed = printed.contains("policies-2")
     positions = apply(exit_code: if was_passed { 0 } else { 4 })
     expect printed.lines()[1] == "applied {positions}"

@@ -27,7 +27,7 @@ type Command =
   | export(dir: cli.File)  // print the positions and the records, all from one commit
   | stop(dir: cli.File, Stop)  // order a stop, which with no option is where the standby is now
   | resume(dir: cli.File)  // lift every stop order
-  | limit(dir: cli.File, Limit)  // set or remove the limit on deletions
+  | limit(dir: cli.File, SetLimit)  // set or remove the limit on deletions
   | approve(dir: cli.File, change: ChangeId)  // approve a stream's deletions up to a change
   | promote(dir: cli.File)  // make this copy the main one, and list the unapplied changes
   | prune(dir: cli.File)  // remove the inbox's files that have been applied
@@ -49,7 +49,7 @@ data Stop {
     deleting.is_empty() or (before.is_empty() and at.is_empty()),
     "--deleting can't be given with --before or --at"
 
-data Limit {
+data SetLimit {
   deletes: Allowance?,  // hold a stream that deletes more than this in an hour
   off: Bool,            // remove the limit, and forget the tallies and approvals
 } where off == (deletes is none), "give exactly one of --deletes and --off"
@@ -66,7 +66,7 @@ Stop is cli.Cli {
   before as "--before CHANGE", at as "--at TIME", deleting as "--deleting STREAM/KEY"
 }
 
-Limit is cli.Cli { deletes as "--deletes N" }
+SetLimit is cli.Cli { deletes as "--deletes N" }
 
 // Whichever command commits, its cutoff is the clock less the delay. That's the standby's own,
 // unless the command line is `apply --delay`.
@@ -186,10 +186,10 @@ fn apply(standby: Store, options: Apply) -> u8 {
 
 fn Stop.orders(self) -> List<StopOrder> {
   claim every first in @before { result.has(:before(first)) }
-  claim every limit in @at { result.has(:at(limit)) }
+  claim every moment in @at { result.has(:at(moment)) }
   claim result.size == @before.size + @at.size
 
-  @before.map(first => StopOrder.before(first)) + @at.map(limit => StopOrder.at(limit))
+  @before.map(first => StopOrder.before(first)) + @at.map(moment => StopOrder.at(moment))
 }
 
 fn stop(standby: Store, options: Stop) {
@@ -286,7 +286,7 @@ fn perform(command: Command) -> u8 {
   claim if succeeds and command is :stop(_, options) {
     last Store.stop returned saved
       and (every first in options.before { saved.stops.has(:before(first)) })
-      and (every limit in options.at { saved.stops.has(:at(limit)) })
+      and (every moment in options.at { saved.stops.has(:at(moment)) })
   }
 
   // For `--deleting`, that's an order before each threat that the search found.

@@ -10,11 +10,11 @@ pub spec fn is_consistent(from: Point, to: Point, usable: Usable) -> Bool {
   needs_are_met(from, to, to, usable)
 }
 
-// Every change after `from` and up to `to` is usable, and needs nothing beyond `limit`.
-pub spec fn needs_are_met(from: Point, to: Point, limit: Point, usable: Usable) -> Bool {
+// Every change after `from` and up to `to` is usable, and needs nothing beyond `bound`.
+pub spec fn needs_are_met(from: Point, to: Point, bound: Point, usable: Usable) -> Bool {
   every id: ChangeId {
     if to.includes(id) and not from.includes(id) {
-      usable.get(id) is some(needs) and limit.covers(needs)
+      usable.get(id) is some(needs) and bound.covers(needs)
     }
   }
 }

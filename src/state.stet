@@ -16,7 +16,7 @@ pub StopOrder is Shown {
   fn text(self) -> LogLine {
     match self {
       :before(first) => "stop before {first}"
-      :at(limit) => "stop at {limit}"
+      :at(moment) => "stop at {moment}"
     }
   }
 }
@@ -88,14 +88,14 @@ pub spec fn State.follows(self, was: State) -> Bool {
 fn is_past(order: StopOrder, applied: Point, newest: Moment?) -> Bool {
   match order {
     :before(first) => applied.includes(first)
-    :at(limit) => newest is some(made) and made >= limit
+    :at(moment) => newest is some(made) and made >= moment
   }
 }
 
 fn StopOrder.forbids(self, id: ChangeId, made: Moment) -> Bool {
   match self {
     :before(first) => id.stream == first.stream and id.number >= first.number
-    :at(limit) => made >= limit
+    :at(moment) => made >= moment
   }
 }
 
@@ -225,8 +225,8 @@ pub fn State.advance(edit self, arrived: Arrived, cutoff: Moment) {
   claim every order in @stops {
     match order {
       :before(first) => @applied.at(first.stream) < first.number
-      :at(limit) => every id, change in arrived {
-        if old @applied.at(id.stream) < id.number <= @applied.at(id.stream) { change.made < limit }
+      :at(moment) => every id, change in arrived {
+        if old @applied.at(id.stream) < id.number <= @applied.at(id.stream) { change.made < moment }
       }
     }
   }
@@ -303,8 +303,8 @@ fn writes_between(stream: Stream, from: Position, to: Position, arrived: Arrived
   claim result == writes_of(stream, from, to, arrived)
 
   var writes = List<Write>()
-  for before in from..to {
-    writes.extend(arrived[ChangeId { stream, number: before + 1 }].writes)
+  for position in from..to {
+    writes.extend(arrived[ChangeId { stream, number: position + 1 }].writes)
   }
 
   writes
@@ -349,7 +349,7 @@ pub fn State.stop(edit self, orders: [StopOrder]) {
     == (@promotion is none and every order in orders {
       match order {
         :before(first) => @applied.at(first.stream) < first.number
-        :at(limit) => if @newest is some(made) { made < limit } else { true }
+        :at(moment) => if @newest is some(made) { made < moment } else { true }
       }
     })
 

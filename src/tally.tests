@@ -20,7 +20,7 @@ test "only the last hour is kept" {
 
 type Third = Int where 0 <= it <= 12
 
-test "a tally is as the ticket words it, wherever it's saved and taken up again" (
+test "a tally adds up the last hour's deletions, wherever it's saved and taken up again" (
   steps: List<(Third, u8, Bool)>,
 ) {
   var tally = Tally {}, earlier = List<(Int, Int)>()

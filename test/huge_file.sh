@@ -4,7 +4,7 @@
 set -eu
 . "$(dirname "$0")/helpers.sh"
 
-limit=268435456
+max_bytes=268435456
 damaged="damaged (it's larger than 256 MiB)"
 put='"needs":{},"put":{"K":1}'
 
@@ -26,7 +26,7 @@ new_standby() {
   ship payments 1 $long_ago '"needs":{"claims":1},"put":{"K":1}'
 }
 
-for size in 1T 4G $((limit + 1)); do
+for size in 1T 4G $((max_bytes + 1)); do
   new_standby $size
   expect_exit 0 status
   expect_line "claims-1: $damaged"
@@ -40,10 +40,10 @@ done
 
 # One byte decides, even if the change is sound.
 new_standby 0
-ship claims 1 $long_ago "$put" $((limit + 1))
+ship claims 1 $long_ago "$put" $((max_bytes + 1))
 expect_exit 3 apply
 expect_line "claims: waiting for claims-1, which is $damaged"
-truncate -s $limit s/inbox/claims-1.json
+truncate -s $max_bytes s/inbox/claims-1.json
 expect_exit 0 apply
 expect_line 'applied policies-1 claims-1 payments-1'
 
