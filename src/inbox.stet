@@ -7,10 +7,11 @@ const max_file_mebibytes = 256
 
 pub type Inbox { folder: io.Folder }
 
-pub type Reading = whole(Change, size: Size) | missing | damaged(why: Text)
+pub type Reading = whole(Change, size: u32) | missing | damaged(why: Text)
 
-// A reading without its records.
-pub type Glance = whole(Summary, size: Size) | missing | damaged(why: Text)
+// A reading without its records. There's one for each file of a backlog, and a u32 for the size
+// makes it no larger.
+pub type Glance = whole(Summary, size: u32) | missing | damaged(why: Text)
 
 pub fn Glance.of(reading: Reading) -> Glance {
   match reading {
@@ -79,7 +80,7 @@ pub fn Inbox.read(self, id: ChangeId) -> Reading {
   }
 
   change = changes.parse(id, contents) catch e { return :damaged(e.why) }
-  :whole(change, contents.size)
+  :whole(change, u32(contents.size))
 }
 
 // Reads every change beyond a point. A name that begins with a dot is a file that's still being
