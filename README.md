@@ -1,12 +1,13 @@
 # standby
 
-Keeps a copy of an insurer's policies, claims and payments an hour behind the main one, so that a mistaken deletion can be stopped before it arrives. Numbered change files land in any order. The applier commits up to the furthest point at which the three streams agree and every change is old enough.
+`standby` keeps a copy of an insurer's policies, claims and payments an hour behind the main one, so that a mistaken deletion can be stopped before it arrives.
 
-A change's hour runs from when it was made, however late it lands. So one that lands over an hour late is due at once.
+The main copy ships its changes as numbered files in three *streams*: policies, claims and payments. The files may land in any order, and each says what it needs from the other streams. The program applies them up to the furthest point at which the streams agree and every change is old enough. Each such step is a *commit*, and a stream's *position* is the number of its last applied change. If the main copy is spoiled, you can *promote* the standby to take its place.
 
-It runs on Linux. A disk that ignores case isn't supported, and nothing checks for one: there the keys `a` and `A` would share a record. Build it with `stet release -o out/standby`, and put out/ on your PATH.
+**A change's hour runs from when it was made,** however late it lands. So one that lands over an hour late is due at once.
 
 ## Try it
+The program runs on Linux. Build it with `stet release -o out/standby`, and put out/ on your PATH. Then run this in an empty folder. It makes a standby, ships it three changes, and stops one of them.
 ```sh
 standby init copy
 
@@ -39,6 +40,21 @@ policies-2: made 2026-05-04T09:30:00.000Z, puts 0, deletes 1, held by a stop ord
 {"holder":"Ada"}
 ```
 
+In real use, make the standby once with `standby init DIR`, and leave `standby run DIR` running. Have the main copy ship its files to DIR/inbox, as [Files](#files) describes, and `run` applies each one when it comes due.
+
+## When there's a mistake
+1. **Stop it.** `standby stop DIR` holds every stream where it is. If you know the change, the time or the record, you can hold less with `--before`, `--at` or `--deleting`. An order only counts once the command has exited with 0. If it says "too late", the standby has passed that point, and keeps going under its earlier orders.
+
+   **No room is kept for a stop order.** If `stop` fails on a full disk, end `run` before you make room, or it may apply the mistake before you can try again.
+2. **Check `standby status DIR`.** The positions should be before the mistake, and the mistaken change should be `held by a stop order`.
+3. **Then do one of these two things.**
+   - **Replace the file and resume,** to carry on as a standby. Put the corrected change in the inbox under the same name, and run `standby resume DIR`, which lifts every stop order. Only replace or remove a file while an order holds it, or a commit that has already read it may still apply the old contents.
+   - **Catch up and promote,** to make this copy the main one. `standby apply DIR --delay 0s` applies all that your orders allow, without waiting out the hour. Then run `standby promote DIR`, which applies nothing more and **can't be undone.**
+
+Orders add up, so after a `stop` with no option there's nothing to catch up to. To narrow that order, end `run`, give `resume`, and then give the narrower `stop` before you apply anything.
+
+**Give `stop` before `promote`,** since a busy `run` may go on committing until the promotion is saved.
+
 ## Commands
 | Command | What it does |
 |-|-|
@@ -58,6 +74,11 @@ policies-2: made 2026-05-04T09:30:00.000Z, puts 0, deletes 1, held by a stop ord
 | `promote DIR` | Makes the copy the main one for good, and lists the unapplied changes and the gaps. Run again, it prints the same list. |
 | `prune DIR` | Removes the inbox's files that have been applied. No other command changes the inbox. |
 
+Any command may run beside `run`. The exit code is 1 for a refusal or a failure, 2 for a wrong command line, such as one that gives `--delay` twice or `--help` beside another option, and 3 if `apply` is held up by a damaged file. Otherwise it's 4 if `apply` or `status` says that a change is over the deletion limit.
+
+`promote` is refused if a stream's folder in records/ is missing or isn't a folder, and names it. **It doesn't notice single records that have been lost.** `status` and a repeated `promote` don't look at those folders.
+
+## Stop orders
 `stop` takes one of `--before`, `--at` and `--deleting` any number of times, and each is a stop order. They're saved all together or not at all: if the standby has passed one, the message names it and none is saved.
 
 `--deleting` looks in that stream's unapplied changes for a `delete` with exactly that key, and saves an ordinary order, such as `stop before policies-4`. It makes no difference whether the change is due, held or approved, or whether the record exists. If there's no such change for one of the records, it saves nothing and exits with 1, naming the first such record: `no waiting change deletes policies/P-1`.
@@ -69,25 +90,10 @@ A *gap* is a change of that stream, unapplied when the command began, whose file
 
 **Replacing a file that the search has already read can still delete the record,** if that change comes before the order.
 
-To correct a mistaken change, stop it, replace its file, and then resume.
-
-**Give `stop` before `promote`,** since a busy `run` may go on committing until the promotion is saved.
-
-`promote` is refused if a stream's folder in records/ is missing or isn't a folder, and names it. **It doesn't notice single records that have been lost.** `status` and a repeated `promote` don't look at those folders.
-
-No room is kept for a stop order. If `stop` fails on a full disk, end `run` before you make room, or it may apply the mistake before you can try again.
-
-Any command may run beside `run`. The exit code is 1 for a refusal or a failure, 2 for a wrong command line, such as one that gives `--delay` twice or `--help` beside another option, and 3 if `apply` is held up by a damaged file. Otherwise it's 4 if `apply` or `status` says that a change is over the deletion limit.
-
 ## Holding a mass deletion
-A standby has no deletion limit until you set one.
-```sh
-standby limit copy --deletes 100
-standby status copy              # Exits with 4 while a change is over the limit, even before it's due.
-standby approve copy claims-7    # If the deletions were meant.
-standby stop copy --before claims-5    # If they weren't: stop at the first of them.
-```
-**A burst's first N deletions still arrive unless they're stopped.** The limit only holds the change that goes over it, those after it in its stream, and all that need them. So have a monitor run `status`, and give a stop order before the first ones come due.
+A standby has no deletion limit until you set one, as with `standby limit DIR --deletes 100`. `status` then exits with 4 while a change is over the limit, even before it's due. If the deletions were meant, let them through with `standby approve DIR claims-7`. If they weren't, stop at the first of them, as with `standby stop DIR --before claims-5`.
+
+**With a limit of N, a burst's first N deletions still arrive unless they're stopped.** The limit only holds the change that goes over it, those after it in its stream, and all that need them. So have a monitor run `status`, and give a stop order before the first ones come due.
 
 Each entry in a `delete` is one deletion, whether or not the record exists. A change *counts* if it has deletions, isn't approved, and wasn't applied while there was no limit. Its *tally* is its own deletions, plus those of the earlier counting changes in its stream that were made less than an hour before it. For tallies, one that's dated before an earlier counting change takes the latest such time. If its tally exceeds N, it's `over the deletion limit`, a reason that only yields to a promotion or a stop order. `status` and `promote` tally the sound files that are there, even beyond a gap, and `run` logs a held change once and keeps going.
 
@@ -104,74 +110,53 @@ After an upgrade, restart `run` before you set a limit. An earlier release refus
 
 So the record files can lag during a commit, or after a crash. `run`, `apply`, `export` and `promote` each begin by finishing such a commit. To read records that agree with each other, use `export`. Commits and other exports wait until its output has been read, but `stop`, `limit`, `approve` and `promote` don't.
 
-The folders inside a standby can't be links to elsewhere.
+The folders inside a standby can't be links to elsewhere. A disk that ignores case isn't supported, and nothing checks for one: there the keys `a` and `A` would share a record.
 
-## How sure it is
-The proofs are about one run of the program. They take the file system's answers and the clock as they come, and say nothing about crashes, other runs, or whether a command ever ends.
+A change file that's too large, cut short, malformed or under another change's name is *damaged*, and counts as a gap. A state file that's malformed or past its own stop order is refused. **Neither has a checksum,** so damage that leaves valid JSON isn't noticed.
 
-**That `stop`, `limit` and `approve` save their work before they succeed is only tested.** The proofs below say how each one changes the state, but not that the change reaches the disk.
+## What's proved
+The proofs are about one run of the program. They take the file system's answers and the clock as they come, and say nothing about crashes, other runs, or whether a command ever ends. Within those bounds, you can rely on these things.
 
-**Proved, of what's applied:**
-- A commit never crosses a gap, and includes all that each of its changes needs.
-- It includes no change that a stop order forbids, and none that's younger than the standby's delay, or than the one given to `apply --delay`.
-- It's made from changes that were read from the inbox, and goes as far as they allow.
-- It's only made if the state hasn't changed since before those files were read. A stop order that came and went counts as a change.
-- Unless it fails, `apply` goes as far as it can, and so does each round of `run`. Any further commit would take a change that it found to be missing, damaged, not yet due, stopped or over the deletion limit, or would leave out something that a change needs.
-- A change file is only read with a limit of 256 MiB. One that's over it counts as damaged, and doesn't make the read fail.
-- Once `run` has read the state, it never exits with a file error. That it keeps going until a signal, a promotion or a damaged or missing state is only tested.
+- **The streams agree.** No change is applied across a gap, or without all that it needs. Only changes that were read from the inbox are applied.
+- **Nothing arrives early.** No change is applied while it's younger than the standby's delay, or than the one given to `apply --delay`.
+- **Nothing waits without a reason.** Unless it fails, `apply` goes as far as the files that it found allow, and so does each round of `run`. The positions never go back.
+- **A stop order holds.** No change that an order in the state forbids is applied, and only `resume` lifts one. If the state changes while a commit's files are being read, even by an order that came and went, that commit isn't made.
+- **`stop` adds all of its orders or none.** It adds none if the standby has passed one of them or been promoted. With no option, the orders hold every stream where it is.
+- **`stop --deleting` protects the record.** If it succeeds, each change of that stream that was unapplied when it began is either held, or was read whole and doesn't delete the record. The order is before the first deletion among the files that it could read, or before a change that it couldn't read. The command changes no file but the state.
+- **The deletion limit holds.** No change that's over the limit is applied, and where a commit ends makes no difference to which later ones are. Only `limit` changes N, and a new N keeps the tallies and approvals.
+- **An approval covers only what was approved.** `approve` only approves `delete` lists that it read, in that stream and up to that change. One change with more than N deletions is only applied with the list that was last approved for it. Lists are compared by their SHA-256 digests, so this assumes that no two share one.
+- **The records get a commit's writes.** A commit or a recovery gives each record that it touches its last write, and no other. The state keeps those writes until the record files have been synced.
+- **A promotion is for good.** `promote` only succeeds once it has saved a promotion with no commit left to finish, and the positions never move again. It only promotes once it has found each stream's folder of records, and never after finding one gone.
+- **The list behind `status` and `promote` leaves nothing out.** It has each unapplied change that was found in the inbox, and no applied one. It shows as missing just the other unapplied changes that a found one needs or comes after.
+- **`prune` only removes the files of applied changes,** and it tries every one that it lists.
+- **A huge file only counts as damaged.** No more than 256 MiB of it is read. Once `run` has read the state, it never exits with a file error.
 
-Turning a file's name and JSON into a change is only tested. So are when `run` wakes up, and the time and memory that a backlog takes.
+## What's only tested
+- **That `stop`, `limit` and `approve` save their work before they succeed is only tested.** The proofs say how each one changes the state, but not that the change reaches the disk.
+- **So is everything about crashes, restarts and signals.** That includes that records and positions agree after a crash, that a kill never leaves just some of a command's stop orders, and that a stop order, a limit, a tally, an approval or a promotion survives one.
+- **So is everything about commands that run at once.** That includes that the lock keeps other runs out of a commit, and that `promote` gets its turn beside a busy `run` or a stalled export.
+- **Reading the input is only tested.** That covers the command line, including that no option is ignored, a record's name, a change file's name and JSON, and the digest of a `delete` list.
+- **What's printed is only tested.** That covers the messages, the warning about a gap, the exit codes, `export`, what `apply` says holds each stream, how stop orders are listed and which one a refusal names, and the number that `approve` prints. It also covers the order, reasons and wording of the list of unapplied changes, and passing that list along to be saved and printed.
+- **Some refusals are only tested.** The tests show that `approve` refuses a missing or damaged file, and leaves none of its range out. They show that a gap doesn't make `stop --deleting` fail, and that it says "too late" when it should if it finds no deletion.
+- **How `run` carries on is only tested.** That covers when it wakes up, and that it keeps going until a signal, a promotion, or a damaged or missing state.
+- **That each record has a file of its own is only tested,** and so are the time and memory that a backlog takes.
 
-**Proved, of the deletion limit:**
-- A commit includes no change that's over the limit in the state that it saves to, by the rule above and the tallies and approvals in that state.
-- Where a commit ends makes no difference to which later changes are over the limit, though the state only keeps each stream's last hour.
-- One change with more than N deletions is only applied if the digest of its `delete` list is the one that's approved.
-- `approve` only approves digests of files that it read, in that stream and up to that change. Each takes the place of that change's earlier approval, and no other approval or tally changes.
-- `limit` sets N as given, or removes the limit. No other command changes N, and a new N keeps the tallies and approvals.
+The tests run the whole program on a simulated machine with kills, power losses, failing disks and racing commands. They also compare it with a slow model, on generated runs of every command but `export`, where a stream has up to six changes of up to three writes. The scripts in test/ use real kills, locks, pipes, inotify and sparse files of up to 1 TB. To check all of it, run `stet prove --thorough` and then `stet test --thorough --scripts`.
 
-An approval keeps a SHA-256 digest in place of the list, so this assumes that no two lists share one. Working out that digest is only tested. So are `approve`'s refusal of a missing or damaged file, that it leaves none of its range out, the number that it prints, and the exit code 4.
+## Costs
+These were measured on one small machine.
 
-**Proved, of `stop --deleting`:**
-- For each record, it finds the first change of that stream to delete the key, among the files that it can read. It looks at those that were unapplied and in the inbox when the search began.
-- Once it has been through those files, the search only gives up if there's a record that none of them deletes.
-- It gives one order for each record, in the records' order. That's before the change that it found, or before one that wasn't listed or couldn't be read.
-- If it succeeds, each change of the record's stream that was unapplied when it began is either held by an order, or was read whole and doesn't delete the record.
-- The search only reads, and the command changes no file but the state.
+| Job | Time | Memory |
+|-|-|-|
+| Applying a backlog of 300,000 changes | 40 s | 13 MB |
+| Saving a stop order in the middle of that | 20 ms | |
+| Searching those changes with `stop --deleting` | 0.6 s, or 2 s for 50,000 records | 30 MB for one record |
+| Applying a million single deletions | 8 s, or 11 s if they're approved | 430 MB if they're approved |
+| Saving a stop order beside a million approvals | 0.2 s | |
+| Holding a backlog of 3,000 changes of 1 MB | | under 20 MB |
 
-That a gap doesn't make the search fail is only tested. So are reading a record's name, the warning about a gap, and what a refusal says, including "too late" when no deletion is found.
+**One large change can take gigabytes of memory.** At 256 MiB, it takes 1 to 2.5 GB to apply or to search, and about 8 GB just to read if it has millions of tiny puts. Changes that have to go together are held in memory together.
 
-**Proved, of the record files:**
-- A commit holds the writes of just the changes that it passes, in each stream's order. They're saved in the state before they're made.
-- A commit or a recovery gives each of those records its last write, and no other. It then syncs the files and their folders, and only after that does the state forget the writes.
+To name what holds a stream, `apply` and each round of `run` may have to read a whole held backlog, and they keep a few hundred bytes of each change. A held file is read at most twice in a round, unless files are replaced meanwhile.
 
-That each record has a file of its own, and that the lock keeps other runs out meanwhile, is only tested.
-
-**Proved, of the state:**
-- Only `init` makes a state, and it replaces no file. Every other save carries on from the state that it read: the delay is the same, no position goes back, and a promotion stays, with the positions frozen. Only `resume` lifts a stop order.
-- Once a command has its stop orders, they're refused just when the standby has passed one of them or been promoted, and then none is added. Otherwise all of them are added, and the state is saved at most once. With no option, they hold every stream where it is.
-- `promote` only succeeds once a promotion has been saved, in a state that has no commit left to finish. Its list is worded for that very state.
-- It only promotes once it has found each stream's folder of records, and never after its check has found one gone.
-- It asks for the lock on records/ for at most a tenth of a second at a time, and only asks again if the state that it has just read has a commit to finish. That it gets its turn beside a busy `run` is only tested.
-- The state's JSON reads back as the same state.
-- `prune` removes only files whose names are of changes up to positions that it has synced, and tries every such file in the inbox's listing.
-
-**Proved, of the list** behind `status` and `promote`:
-- Each unapplied change's file in the inbox's listing is found, unless it has gone by the time that it's read.
-- The list has an entry for each unapplied change that was found, and none for an applied one. Each entry gets a line.
-- Its gaps are just the changes that are neither applied nor found, but that a found one needs or comes after.
-
-Passing those results along to be saved and printed is only tested. So are the list's order, reasons and wording.
-
-**Also only tested:** reading the command line, what `apply` says holds each stream, how stop orders are listed and which one a refusal names, `export`, and everything about restarts, locks and signals. That includes that no option is ignored, that records and positions agree after a crash, that a kill never leaves just some of a command's stop orders, and that a stop order, a limit, a tally, an approval or a promotion survives one.
-
-The tests run the whole program on a simulated machine with kills, power losses, failing disks and racing commands. They also compare it with a slow model, on generated runs of every command but `export`, before and after a promotion. There a stream has up to six changes of up to three writes, and the records, the inbox and the whole of `status` are compared after each step. The scripts in test/ use real kills, locks, pipes, inotify and sparse files of up to 1 TB.
-
-**Checked at run time:** a change file that's too large, cut short, misnamed or malformed counts as a gap, and a state file that's malformed or past its own stop order is refused. Neither has a checksum, so damage that leaves valid JSON isn't noticed.
-
-On one small machine, a backlog of 300,000 changes was applied in about 40 s and 13 MB, and a stop order in the middle of it took 20 ms. A change of 256 MiB takes about 1.5 GB of memory to apply if its records have 1 KB each, and 1 to 2.5 GB if it has just one. Millions of tiny puts in one change take gigabytes just to read, and about 8 GB at that size. Changes that have to go together are held in memory together.
-
-To name what holds a stream, `apply` and each round of `run` may have to read a whole held backlog, but they keep only a few hundred bytes of each change. For 3,000 changes of 1 MB, that took under 20 MB. A held file is read at most twice in a round, unless files are replaced meanwhile. So 100,000 payments beside a held change with 5 million deletions took about the sum of their separate times.
-
-`stop --deleting` searched 300,000 changes in about 0.6 s and 30 MB, or 1.3 s beside a busy `run`. Finding 50,000 records in them took 2 s. It reads one change at a time, and one of nearly 256 MiB with 24 million deletions took 2.2 s and 2.5 GB.
-
-With a deletion limit, the state grows by about 60 bytes for each approved change that's waiting, and 50 for each counting change in a stream's last hour. Every commit saves it again, so commits grow with it. A backlog of a million single deletions that took 8 s with no limit took 9 s under a high one, and 11 s and 430 MB when all of them were approved. A stop order then took 0.2 s.
+With a deletion limit, the state grows by about 60 bytes for each approved change that's waiting, and 50 for each counting change in a stream's last hour. Every commit saves it again, so commits grow with it.
